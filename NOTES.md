@@ -1,0 +1,15 @@
+# Notes
+
+## Open questions about the spec
+- **What is a round, and what is a dead end?** The spec defines neither. Here the caller decides both: each report says whether the search is stuck at that candidate, and a round lasts until the caller ends it.
+- **When does a constraint "persist at dead ends"?** Here, when the share of the round's dead ends that satisfied it is below its target rate. With one dead end in a round, that means that the dead end broke it.
+- **Should a constraint that is often broken, but never at a dead end, gain weight?** The spec only raises weights at dead ends, so here it doesn't. It keeps its weight.
+
+## Rules that must always hold
+1. Every weight is a positive whole number within the bounds that I gave it.
+2. A candidate that breaks nothing scores exactly its cost, and one that breaks something scores more.
+3. A constraint that was satisfied throughout a round never gains weight.
+4. The remembered best is always valid, and only a cheaper valid candidate replaces it.
+5. A constraint that persists at dead ends gains weight, and any other that is satisfied more often than its target loses weight, as far as its bounds allow.
+6. Weights change only when a round ends, and I'm told of every change.
+7. A report that is refused changes nothing.

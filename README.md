@@ -1,0 +1,2 @@
+# penalties
+Penalty weights that adapt during your own search. SPEC.md describes the package.
