@@ -27,14 +27,23 @@ Problem is Shown {
   }
 }
 
-// Holds the weights for one search.
-pub type Tuner {
+// A candidate that broke no constraint, and its cost.
+pub data Best<Candidate: Owned + Copy> { candidate: Candidate, cost: Int }
+
+// What the tuner made of a candidate that was reported.
+pub data Outcome { score: Int, is_new_best: Bool }
+
+// Holds the weights for one search, and the best that it has found. Candidate is your own type for
+// a solution, which the tuner never looks inside.
+pub type Tuner<Candidate: Owned + Copy> {
   // There is one for each constraint, in the order that they were given to `new`.
   pub readonly penalties: List<Penalty>,
+  // The cheapest valid candidate that has been reported, or the earliest of those that tie.
+  pub readonly best: Best<Candidate>? = none,
 }
 
-pub fn Tuner.new(constraints: [Constraint]) -> Tuner {
-  claim result.penalties.size == constraints.size
+pub fn Tuner.new(constraints: [Constraint]) -> Tuner<Candidate> {
+  claim result.best is none and result.penalties.size == constraints.size
   claim every i, constraint in constraints {
     result.penalties[i].constraint == constraint
       and result.penalties[i].weight == constraint.start_weight
@@ -45,6 +54,7 @@ pub fn Tuner.new(constraints: [Constraint]) -> Tuner {
 
 // Returns the cost plus each violation times its weight. Lower is better. There has to be one
 // violation for each constraint, which is 0 if it's satisfied, and otherwise how far it's broken.
+// This records nothing, so use it to compare moves that the search may not make.
 pub fn Tuner.score(self, cost: Int, violations: [Int]) -> Int fails Problem {
   claim succeeds == @can_score(cost, violations)
   claim if succeeds { result == cost + total_penalty(@penalties, violations) }
@@ -68,6 +78,36 @@ pub fn Tuner.score(self, cost: Int, violations: [Int]) -> Int fails Problem {
   }
 
   Int(score)
+}
+
+// Scores a candidate that the search has visited, and copies it if it's the best so far.
+pub fn Tuner.report(edit self, candidate: Candidate, cost: Int, violations: [Int]) -> Outcome
+    fails Problem {
+  spec is_better = breaks_nothing(violations)
+    and if old @best is some(best) { cost < best.cost } else { true }
+
+  claim succeeds == (old self).can_score(cost, violations)
+  claim if fails { identical(self, old self) }
+  claim if succeeds {
+    result.score == cost + total_penalty(old @penalties, violations)
+      and result.is_new_best == is_better
+  }
+
+  claim if succeeds and is_better {
+    @best is some(best) and identical(best.candidate, candidate) and best.cost == cost
+  } else {
+    identical(@best, old @best)
+  }
+
+  score = @score(cost, violations)
+  is_new_best = violations.all(violation => violation == 0) and @is_cheaper_than_best(cost)
+  if is_new_best { @best = Best { candidate, cost } }
+  Outcome { score, is_new_best }
+}
+
+fn Tuner.is_cheaper_than_best(self, cost: Int) -> Bool {
+  best = @best else return true
+  cost < best.cost
 }
 
 // The claims above are written in terms of these definitions, which are never compiled.

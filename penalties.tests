@@ -1,4 +1,4 @@
-fn tuner_with(weights: [Weight]) -> Tuner {
+fn tuner_with(weights: [Weight]) -> Tuner<Text> {
   Tuner.new(weights.map(weight => Constraint { start_weight: weight, max_weight: Int.max_value() }))
 }
 
@@ -33,4 +33,41 @@ test "a problem says what's wrong" {
   expect "{Problem.negative_violation(2)}" == "the violation of constraint 2 is negative"
   expect "{Problem.score_too_large}"
     == "the score is too large for an Int, so try a lower max_weight"
+}
+
+test "only a cheaper valid candidate becomes the best" {
+  var tuner = tuner_with([10, 10])
+  expect tuner.report("broken", 5, [0, 1]) == Outcome { score: 15, is_new_best: false }
+  expect tuner.best is none
+
+  expect tuner.report("first", 50, [0, 0]) == Outcome { score: 50, is_new_best: true }
+  expect not tuner.report("dearer", 51, [0, 0]).is_new_best
+  expect not tuner.report("tied", 50, [0, 0]).is_new_best
+  expect not tuner.report("broken, with a lower score", 5, [1, 0]).is_new_best
+  expect tuner.best == Best<Text> { candidate: "first", cost: 50 }
+
+  expect tuner.report("cheaper", 49, [0, 0]).is_new_best
+  expect tuner.best == Best<Text> { candidate: "cheaper", cost: 49 }
+}
+
+test "the first valid candidate is kept, however much it costs" {
+  var tuner = tuner_with([10])
+  expect tuner.report("dear", Int.max_value(), [0]).is_new_best
+}
+
+test "the best is unaffected when the search goes on to edit its candidate" {
+  var tuner = Tuner<List<Int>>.new([Constraint {}]), route: List<Int> = [1, 2, 3]
+  _ = tuner.report(route, 9, [0])
+  route.reverse()
+  _ = tuner.report(route, 8, [1])
+  expect tuner.best?.candidate == [1, 2, 3]
+}
+
+test "a report that's refused changes nothing" {
+  var tuner = tuner_with([10, 10])
+  before = tuner
+  expect tuner.report("short", 1, [0]) fails :wrong_count(2, 1)
+  expect tuner.report("cancels out", 1, [1, -1]) fails :negative_violation(1)
+  expect tuner.report("huge", 1, [0, Int.max_value()]) fails :score_too_large
+  expect tuner == before
 }
