@@ -5,9 +5,11 @@ pub module
 must only panic explicitly
 
 import ./penalty
+import ./tally
 
 pub type Constraint = penalty.Constraint
 pub type Penalty = penalty.Penalty
+pub type Tally = tally.Tally
 pub type Weight = penalty.Weight
 
 // Why a candidate couldn't be scored. A constraint is named by its position.
@@ -80,9 +82,16 @@ pub fn Tuner.score(self, cost: Int, violations: [Int]) -> Int fails Problem {
   Int(score)
 }
 
-// Scores a candidate that the search has visited, and copies it if it's the best so far.
-pub fn Tuner.report(edit self, candidate: Candidate, cost: Int, violations: [Int]) -> Outcome
-    fails Problem {
+// Scores a candidate that the search has visited, counts the constraints that it satisfies, and
+// copies it if it's the best so far. It's a dead end if the search can't improve on it, such as at
+// a local minimum or at the end of a run.
+pub fn Tuner.report(
+  edit self,
+  candidate: Candidate,
+  cost: Int,
+  violations: [Int],
+  is_dead_end: Bool,
+) -> Outcome fails Problem {
   spec is_better = breaks_nothing(violations)
     and if old @best is some(best) { cost < best.cost } else { true }
 
@@ -99,7 +108,17 @@ pub fn Tuner.report(edit self, candidate: Candidate, cost: Int, violations: [Int
     identical(@best, old @best)
   }
 
+  claim @penalties.size == old @penalties.size
+  claim if succeeds {
+    every i, after in @penalties {
+      after.has_recorded(old @penalties[i], violations[i] == 0, is_dead_end)
+    }
+  }
+
+  // Scoring comes first, so that a report that's refused changes nothing.
   score = @score(cost, violations)
+  for i, violation in violations { @penalties[i].record(violation == 0, is_dead_end) }
+
   is_new_best = violations.all(violation => violation == 0) and @is_cheaper_than_best(cost)
   if is_new_best { @best = Best { candidate, cost } }
   Outcome { score, is_new_best }

@@ -37,37 +37,51 @@ test "a problem says what's wrong" {
 
 test "only a cheaper valid candidate becomes the best" {
   var tuner = tuner_with([10, 10])
-  expect tuner.report("broken", 5, [0, 1]) == Outcome { score: 15, is_new_best: false }
+  expect tuner.report("broken", 5, [0, 1], is_dead_end: false)
+    == Outcome { score: 15, is_new_best: false }
   expect tuner.best is none
 
-  expect tuner.report("first", 50, [0, 0]) == Outcome { score: 50, is_new_best: true }
-  expect not tuner.report("dearer", 51, [0, 0]).is_new_best
-  expect not tuner.report("tied", 50, [0, 0]).is_new_best
-  expect not tuner.report("broken, with a lower score", 5, [1, 0]).is_new_best
+  expect tuner.report("first", 50, [0, 0], is_dead_end: false)
+    == Outcome { score: 50, is_new_best: true }
+  expect not tuner.report("dearer", 51, [0, 0], is_dead_end: false).is_new_best
+  expect not tuner.report("tied", 50, [0, 0], is_dead_end: false).is_new_best
+  expect not tuner.report("broken, with a lower score", 5, [1, 0], is_dead_end: false).is_new_best
   expect tuner.best == Best<Text> { candidate: "first", cost: 50 }
 
-  expect tuner.report("cheaper", 49, [0, 0]).is_new_best
+  expect tuner.report("cheaper", 49, [0, 0], is_dead_end: false).is_new_best
   expect tuner.best == Best<Text> { candidate: "cheaper", cost: 49 }
 }
 
 test "the first valid candidate is kept, however much it costs" {
   var tuner = tuner_with([10])
-  expect tuner.report("dear", Int.max_value(), [0]).is_new_best
+  expect tuner.report("dear", Int.max_value(), [0], is_dead_end: false).is_new_best
 }
 
 test "the best is unaffected when the search goes on to edit its candidate" {
   var tuner = Tuner<List<Int>>.new([Constraint {}]), route: List<Int> = [1, 2, 3]
-  _ = tuner.report(route, 9, [0])
+  _ = tuner.report(route, 9, [0], is_dead_end: false)
   route.reverse()
-  _ = tuner.report(route, 8, [1])
+  _ = tuner.report(route, 8, [1], is_dead_end: false)
   expect tuner.best?.candidate == [1, 2, 3]
 }
 
 test "a report that's refused changes nothing" {
   var tuner = tuner_with([10, 10])
   before = tuner
-  expect tuner.report("short", 1, [0]) fails :wrong_count(2, 1)
-  expect tuner.report("cancels out", 1, [1, -1]) fails :negative_violation(1)
-  expect tuner.report("huge", 1, [0, Int.max_value()]) fails :score_too_large
+  expect tuner.report("short", 1, [0], is_dead_end: false) fails :wrong_count(2, 1)
+  expect tuner.report("cancels out", 1, [1, -1], is_dead_end: false) fails :negative_violation(1)
+  expect tuner.report("huge", 1, [0, Int.max_value()], is_dead_end: false) fails :score_too_large
   expect tuner == before
+}
+
+test "each constraint's satisfaction is counted, and apart from that at dead ends" {
+  var tuner = tuner_with([10, 10])
+  _ = tuner.report("a", 0, [0, 4], is_dead_end: false)
+  _ = tuner.report("b", 0, [0, 0], is_dead_end: false)
+  _ = tuner.report("c", 0, [0, 9], is_dead_end: true)
+  _ = tuner.score(0, [1, 1])  // This isn't a report, so it isn't counted.
+
+  expect tuner.penalties.map(each => each.round.percent()) == [100, 33]
+  expect tuner.penalties[1].overall == Tally { satisfied: 1, total: 3 }
+  expect tuner.penalties[1].dead_ends == Tally { satisfied: 0, total: 1 }
 }
