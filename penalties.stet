@@ -7,8 +7,12 @@ must only panic explicitly
 import ./penalty
 import ./tally
 
+pub type Percent = tally.Percent
+
 pub type Constraint = penalty.Constraint
 pub type Penalty = penalty.Penalty
+pub type StepPercent = penalty.StepPercent
+pub type TargetPercent = penalty.TargetPercent
 pub type Tally = tally.Tally
 pub type Weight = penalty.Weight
 
@@ -35,6 +39,9 @@ pub data Best<Candidate: Owned + Copy> { candidate: Candidate, cost: Int }
 // What the tuner made of a candidate that was reported.
 pub data Outcome { score: Int, is_new_best: Bool }
 
+// A weight that moved when a round ended. The constraint is named by its position.
+pub data Change { constraint: Int, before: Weight, after: Weight }
+
 // Holds the weights for one search, and the best that it has found. Candidate is your own type for
 // a solution, which the tuner never looks inside.
 pub type Tuner<Candidate: Owned + Copy> {
@@ -43,6 +50,7 @@ pub type Tuner<Candidate: Owned + Copy> {
   // The cheapest valid candidate that has been reported, or the earliest of those that tie.
   pub readonly best: Best<Candidate>? = none,
 }
+  claim every pub method except [report] { identical(@best, old @best) }
 
 pub fn Tuner.new(constraints: [Constraint]) -> Tuner<Candidate> {
   claim result.best is none and result.penalties.size == constraints.size
@@ -129,6 +137,38 @@ fn Tuner.is_cheaper_than_best(self, cost: Int) -> Bool {
   cost < best.cost
 }
 
+// Adapts the weights to this round's reports, starts a new round, and returns the weights that
+// moved. A constraint gains weight if the dead ends satisfied it less often than its target. Any
+// other loses weight if the round as a whole satisfied it more often than its target.
+//
+// Scores from before a change can't be compared with later ones, so score any that you kept again.
+pub fn Tuner.end_round(edit self) -> List<Change> {
+  claim @penalties.size == old @penalties.size
+  claim every i, after in @penalties { after.has_adapted(old @penalties[i]) }
+
+  // A constraint that was satisfied throughout the round never gains weight.
+  claim every i, before in old @penalties {
+    if before.round.satisfied == before.round.total { @penalties[i].weight <= before.weight }
+  }
+
+  // Each change that's returned is real, they're in order, and none is left out.
+  claim every change in result { change.is_between(old @penalties, @penalties) }
+  claim every i in 1..result.size { result[i - 1].constraint < result[i].constraint }
+  claim every i, before in old @penalties {
+    @penalties[i].weight == before.weight or any change in result { change.constraint == i }
+  }
+
+  var changes = List<Change>()
+  for constraint in 0..@penalties.size {
+    before = @penalties[constraint].weight
+    @penalties[constraint].end_round()
+    after = @penalties[constraint].weight
+    if after != before { changes.push(Change { constraint, before, after }) }
+  }
+
+  changes
+}
+
 // The claims above are written in terms of these definitions, which are never compiled.
 
 pub spec fn breaks_nothing(violations: [Int]) -> Bool {
@@ -143,4 +183,11 @@ pub spec fn Tuner.can_score(self, cost: Int, violations: [Int]) -> Bool {
 
 pub spec fn total_penalty(penalties: [Penalty], violations: [Int]) -> Int {
   range_list(0, min(penalties.size, violations.size)).sum(i => penalties[i].weight * violations[i])
+}
+
+spec fn Change.is_between(self, before: [Penalty], after: [Penalty]) -> Bool {
+  0 <= @constraint < min(before.size, after.size)
+    and @before == before[@constraint].weight
+    and @after == after[@constraint].weight
+    and @before != @after
 }

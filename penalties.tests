@@ -85,3 +85,73 @@ test "each constraint's satisfaction is counted, and apart from that at dead end
   expect tuner.penalties[1].overall == Tally { satisfied: 1, total: 3 }
   expect tuner.penalties[1].dead_ends == Tally { satisfied: 0, total: 1 }
 }
+
+// Plays a round with one constraint, and returns its new weight. Each letter is a report: s if the
+// constraint is satisfied and b if it's broken, or S and B at a dead end.
+fn weight_after(constraint: Constraint, round: Str) -> Int {
+  var tuner = Tuner<Text>.new([constraint])
+  for letter in round.bytes {
+    violation = if letter is 'b' | 'B' { 1 } else { 0 }
+    _ = tuner.report("", -1, [violation], is_dead_end: letter is 'S' | 'B')
+  }
+
+  _ = tuner.end_round()
+  tuner.penalties[0].weight
+}
+
+test "a constraint that persists at dead ends gains weight" {
+  expect weight_after(Constraint {}, "B") == 120
+  expect weight_after(Constraint {}, "BBBS") == 110
+  expect weight_after(Constraint {}, "sssssssssB") == 120
+  expect weight_after(Constraint { target_percent: 100, step_percent: 900 }, "B") == 1000
+}
+
+test "any other fades while it's satisfied more often than its target" {
+  expect weight_after(Constraint {}, "S") == 83
+  expect weight_after(Constraint {}, "s") == 83
+  expect weight_after(Constraint {}, "sssb") == 90
+  expect weight_after(Constraint {}, "SSSB") == 90
+  expect weight_after(Constraint { target_percent: 90 }, "S") == 96
+}
+
+test "otherwise a weight stays as it is" {
+  expect weight_after(Constraint {}, each("", "sb", "SB", "bbb", "bbbS")) == 100
+  expect weight_after(Constraint { target_percent: 100 }, "sS") == 100
+}
+
+test "even a small weight moves" {
+  expect weight_after(Constraint { start_weight: 1, step_percent: 1 }, "B") == 2
+  expect weight_after(Constraint { start_weight: 2, step_percent: 1 }, "S") == 1
+}
+
+test "a weight stops at its bounds" {
+  narrow = Constraint { min_weight: 95, max_weight: 105 }
+  expect weight_after(narrow, "B") == 105 and weight_after(narrow, "S") == 95
+  expect weight_after(Constraint { start_weight: 1 }, "S") == 1
+
+  largest = Int.max_value()
+  huge = Constraint { start_weight: largest, max_weight: largest, step_percent: u32.max_value() }
+  expect weight_after(huge, "B") == largest
+}
+
+test "ending a round returns the weights that moved, and later scores use them" {
+  var tuner = tuner_with([100, 1, 60])
+  expect tuner.report("stuck", 7, [2, 0, 0], is_dead_end: true).score == 207
+  expect tuner.end_round() == [
+    Change { constraint: 0, before: 100, after: 120 },
+    Change { constraint: 2, before: 60, after: 50 },
+  ]
+
+  expect tuner.score(7, [2, 0, 0]) == 247
+}
+
+test "a round's dead ends don't count against the next" {
+  var tuner = tuner_with([100])
+  _ = tuner.report("stuck", 0, [1], is_dead_end: true)
+  _ = tuner.end_round()
+  expect tuner.end_round().is_empty()
+
+  _ = tuner.report("free", 0, [0], is_dead_end: false)
+  expect tuner.end_round() == [Change { constraint: 0, before: 120, after: 100 }]
+  expect tuner.penalties[0].overall == Tally { satisfied: 1, total: 2 }
+}

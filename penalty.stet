@@ -1,15 +1,24 @@
-// The weight of one constraint.
+// The weight of one constraint, and the rule that adapts it.
 
-import ./tally { Tally }
+import ./tally { Percent, Tally }
 
 // The price of one unit of violation, in the same units as a candidate's cost.
 pub type Weight = Int where it >= 1
+
+// 0 is left out, since a constraint that never has to be satisfied would never gain weight.
+pub type TargetPercent = Int where 1 <= it <= 100
+pub type StepPercent = u32 where it >= 1
 
 // The settings for one constraint.
 pub data Constraint {
   start_weight: Weight = 100,
   min_weight: Weight = 1,
   max_weight: Weight = 1_000_000_000,
+  // How often the constraint should be satisfied. At 100, its weight never fades.
+  target_percent: TargetPercent = 50,
+  // How fast the weight moves. A round multiplies or divides it by 1 + step * distance, where the
+  // distance is from the target. So a step of 40% and a distance of 50% make that 1.2.
+  step_percent: StepPercent = 40,
 } where min_weight <= start_weight <= max_weight
 
 // A constraint, its present weight, and how often it has been satisfied.
@@ -39,7 +48,63 @@ internal fn Penalty.record(edit self, is_satisfied: Bool, is_dead_end: Bool) {
   if is_dead_end { @dead_ends.add(is_satisfied) }
 }
 
+internal fn Penalty.end_round(edit self) {
+  claim @has_adapted(old self)
+
+  @weight = @next_weight()
+  @round = Tally {}
+  @dead_ends = Tally {}
+}
+
+// The move is in proportion to the distance from the target, so that rises and falls cancel out at
+// about the target rate even when each round has just one report. It's rounded away from the
+// present weight, or a small weight would never move.
+fn Penalty.next_weight(self) -> Weight {
+  shortfall = -@dead_ends.points_above(@constraint.target_percent)
+  if shortfall > 0 {
+    raised = (@weight * @factor(shortfall) + factor_of_one - 1) / factor_of_one
+    return Int(min(raised, i128(@constraint.max_weight)))
+  }
+
+  surplus = @round.points_above(@constraint.target_percent)
+  if surplus > 0 {
+    faded = @weight * factor_of_one / @factor(surplus)
+    return Int(max(faded, i128(@constraint.min_weight)))
+  }
+
+  @weight
+}
+
+// A factor is a percentage of a percentage, so it counts ten-thousandths.
+const factor_of_one: i128 = 100 * 100
+
+fn Penalty.factor(self, distance: Percent) -> i128 {
+  factor_of_one + i128(@constraint.step_percent) * distance
+}
+
 // The claims are written in terms of these definitions, which are never compiled.
+
+pub spec fn Penalty.persists_at_dead_ends(self) -> Bool {
+  @dead_ends.is_below(@constraint.target_percent)
+}
+
+// Whether this is `before` at the start of the next round, with its weight moved the right way.
+pub spec fn Penalty.has_adapted(self, before: Penalty) -> Bool {
+  limits = before.constraint
+  moved_rightly = if before.persists_at_dead_ends() {
+    @weight >= min(before.weight + 1, limits.max_weight)
+  } else if before.round.is_above(limits.target_percent) {
+    @weight <= max(before.weight - 1, limits.min_weight)
+  } else {
+    @weight == before.weight
+  }
+
+  moved_rightly
+    and @constraint == before.constraint
+    and @overall == before.overall
+    and @round.total == 0
+    and @dead_ends.total == 0
+}
 
 // Whether this is `before` with one more report counted, and nothing else changed.
 pub spec fn Penalty.has_recorded(
