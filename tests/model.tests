@@ -1,0 +1,97 @@
+// Compares the tuner with a slow model that keeps every report, and finds each new weight by
+// counting up or down to it.
+
+import penalties { Change, Constraint, TargetPercent, Tuner }
+
+// These are small, so that costs tie, violations are often 0, and weights reach their bounds.
+type Cost = Int where -3 <= it <= 3
+type Violation = Int where 0 <= it <= 2
+type SmallWeight = Int where 1 <= it <= 500
+type SmallStep = Int where 1 <= it <= 300
+
+data Settings { weights: [SmallWeight; 3], target_percent: TargetPercent, step_percent: SmallStep }
+data Visit { cost: Cost, violations: [Violation; 2], is_dead_end: Bool }
+type Step = visit(Visit) | end_round
+
+fn Settings.constraint(self) -> Constraint {
+  weights = @weights.sorted()
+  Constraint {
+    min_weight: weights[0],
+    start_weight: weights[1],
+    max_weight: weights[2],
+    target_percent: @target_percent,
+    step_percent: u32(@step_percent),
+  }
+}
+
+// Counts the whole percentage points, rounded up, by which `part` of `whole` is short of `percent`.
+fn points_short(part: Int, whole: Int, percent: Int) -> Int {
+  List.filled_by(percent, point => point).count(point => part * 100 < (point + 1) * whole)
+}
+
+fn model_weight(weight: Int, constraint: Constraint, index: Int, round: [Visit]) -> Int {
+  dead_ends = round.filter(visit => visit.is_dead_end)
+  satisfied_at_dead_ends = dead_ends.count(visit => visit.violations[index] == 0)
+  shortfall = points_short(satisfied_at_dead_ends, dead_ends.size, constraint.target_percent)
+  broken = round.count(visit => visit.violations[index] > 0)
+  surplus = points_short(broken, round.size, 100 - constraint.target_percent)
+
+  step = Int(constraint.step_percent)
+  var next = weight
+  if shortfall > 0 {
+    while next < constraint.max_weight and next * 10_000 < weight * (10_000 + step * shortfall) {
+      next += 1
+    }
+  } else {
+    while next > constraint.min_weight and next * (10_000 + step * surplus) > weight * 10_000 {
+      next -= 1
+    }
+  }
+
+  next
+}
+
+test "the tuner agrees with a model that keeps every report" (
+  settings: [Settings; 2],
+  steps: List<Step>,
+) {
+  constraints = settings.map(each => each.constraint())
+  var tuner = Tuner<Int>.new(constraints)
+  var weights: List<Int> = constraints.map(constraint => Int(constraint.start_weight))
+  var visits = List<Visit>(), round_start = 0
+
+  for step in steps {
+    match step {
+      :visit(visit) => {
+        // A candidate is just its position among the visits.
+        violations = visit.violations.map(violation => Int(violation))
+        outcome = tuner.report(visits.size, visit.cost, violations, visit.is_dead_end)
+        expect outcome.score == visit.cost + weights[0] * violations[0] + weights[1] * violations[1]
+        expect outcome.is_new_best == (tuner.best?.candidate == visits.size)
+        visits.push(visit)
+      }
+      :end_round => {
+        var changes = List<Change>()
+        for index, constraint in constraints {
+          before = weights[index]
+          after = model_weight(before, constraint, index, visits[round_start..])
+          if after != before { changes.push(Change { constraint: index, before, after }) }
+          weights[index] = after
+        }
+
+        expect tuner.end_round() == changes
+        round_start = visits.size
+      }
+    }
+
+    for index, penalty in tuner.penalties {
+      expect penalty.weight == weights[index] and penalty.overall.total == visits.size
+      expect penalty.overall.satisfied == visits.count(visit => visit.violations[index] == 0)
+    }
+
+    valid = List.filled_by(visits.size, at => at).filter(at => visits[at].violations == [0, 0])
+    cheapest = valid.sorted_by(at => (visits[at].cost, at)).first()
+    expect tuner.best?.candidate == cheapest
+    expect tuner.best?.cost == cheapest.map(at => Int(visits[at].cost))
+  }
+}
