@@ -2,7 +2,6 @@
 // nearly full, so moving one job at a time can only get from one valid plan to another by
 // overloading a workshop on the way. The same search runs with fixed weights and adaptive ones.
 
-import arrays
 import penalties { Constraint, Tuner }
 
 // A job has a different price at each workshop.
@@ -36,9 +35,13 @@ fn cost(plan: Plan) -> Int {
 
 // Each workshop is a constraint, and its overtime is how far that's broken.
 fn overtime(plan: Plan) -> [Int; 3] {
-  var spare = hours_available
-  for job, workshop in plan { spare[workshop] -= jobs[job].hours }
-  arrays.map(spare, hours => max(-hours, 0))
+  var hours = [0; 3]
+  for job, workshop in plan { hours[workshop] += jobs[job].hours }
+  for workshop, available in hours_available {
+    hours[workshop] = max(hours[workshop] - available, 0)
+  }
+
+  hours
 }
 
 // Returns the best plan that moves one job, or none if no such plan scores better than this one.
