@@ -59,6 +59,10 @@ pub fn Tuner.new(constraints: [Constraint]) -> Tuner<Candidate> {
       and result.penalties[i].weight == constraint.start_weight
   }
 
+  claim every each in result.penalties {
+    each.round.total == 0 and each.dead_ends.total == 0 and each.overall.total == 0
+  }
+
   Tuner { penalties: constraints.map(constraint => Penalty.new(constraint)) }
 }
 

@@ -6,16 +6,16 @@ import ./penalties { Constraint, Tuner, breaks_nothing }
 pub data Visit { candidate: Int, cost: Int, violations: List<Int>, is_dead_end: Bool }
 pub type Step = visit(Visit) | end_round
 
-// A constraint that's satisfied throughout a round never gains weight, whatever came before. This
-// returns how much it gained.
-pub fn play_round(edit tuner: Tuner<Int>, visits: [Visit], watched: Size) -> Int {
-  require watched < tuner.penalties.size
+// A constraint that's satisfied throughout a round never gains weight, whatever came before. The
+// round starts with nothing counted, which is how both `new` and `end_round` leave a tuner.
+pub fn play_round(edit tuner: Tuner<Int>, visits: [Visit], watched: Size) {
+  require watched < tuner.penalties.size and tuner.penalties[watched].round.total == 0
   require every visit in visits { visit.violations.get(watched) == 0 }
 
-  claim result <= 0
+  claim watched < tuner.penalties.size
+    and tuner.penalties[watched].weight <= (old tuner).penalties[watched].weight
 
-  _ = tuner.end_round()
-  weight_at_start = tuner.penalties[watched].weight
+  spec weight_at_start = tuner.penalties[watched].weight
   for visit in visits {
     invariant watched < tuner.penalties.size and tuner.penalties[watched].weight == weight_at_start
     invariant tuner.penalties[watched].round.satisfied == tuner.penalties[watched].round.total
@@ -26,7 +26,6 @@ pub fn play_round(edit tuner: Tuner<Int>, visits: [Visit], watched: Size) -> Int
   }
 
   _ = tuner.end_round()
-  tuner.penalties[watched].weight - weight_at_start
 }
 
 // After any search, the best is a valid candidate that was reported, and no valid one was cheaper.
