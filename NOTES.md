@@ -13,3 +13,9 @@
 5. A constraint that persists at dead ends gains weight, and any other that is satisfied more often than its target loses weight, as far as its bounds allow.
 6. Weights change only when a round ends, and I'm told of every change.
 7. A report that is refused changes nothing.
+
+## Other rules
+- Of valid candidates that tie on cost, the one that was reported first stays the best.
+- A dead end counts toward the round's rate too, so report each visit once.
+- Ending a round that had no reports changes nothing.
+- A negative violation is refused and not read as 0, since it could be an equality that's broken from below.

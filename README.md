@@ -1,2 +1,79 @@
 # penalties
-Penalty weights that adapt during your own search. SPEC.md describes the package.
+Penalty weights that adapt during your own search. Timetabling, routing and layout searches often allow broken constraints at a price, and those prices are hard to choose by hand. Tell a `Tuner` what each candidate costs and how far it breaks each constraint. It raises the weights of the constraints that persist at dead ends, and lets the others fade, so that the search keeps crossing the edge of feasibility. It also remembers the best valid candidate.
+
+Add it to a Stet project with `stet add PATH_TO_THIS_FOLDER local/penalties`. This program then buys as few crates as it can, when each costs 500 and holds 6, and 40 bottles have to fit:
+
+```stet
+import local/penalties { Constraint, Tuner }
+
+fn cost(crates: Int) -> Int { crates * 500 }
+
+// There's one number for each constraint: 0 if it's satisfied, or else how far it's broken.
+fn violations(crates: Int) -> [Int; 1] { [max(40 - crates * 6, 0)] }
+
+fn main() {
+  var tuner = Tuner<Int>.new([Constraint {}]), crates = 0
+  for _ in 0..100 {
+    // Choose a move by its score, which records nothing.
+    var next = crates
+    for nearby in [max(crates - 1, 0), crates + 1] {
+      if tuner.score(cost(nearby), violations(nearby)) < tuner.score(cost(next), violations(next)) {
+        next = nearby
+      }
+    }
+
+    // Report where the search is. If it's stuck, end the round, so that the weights move.
+    is_dead_end = next == crates
+    _ = tuner.report(crates, cost(crates), violations(crates), is_dead_end)
+    if is_dead_end { _ = tuner.end_round() }
+    crates = next
+  }
+
+  if tuner.best is some(best) { Console.print("{best.candidate} crates cost {best.cost}") }
+}
+```
+
+It prints `7 crates cost 3500`. demo/main.stet is a larger search, which compares fixed weights with adaptive ones. Run it with `stet run demo/main.stet`.
+
+## The calls
+| Call | What it does |
+|-|-|
+| `Tuner<Candidate>.new(constraints)` | Starts a search. `Candidate` is your own type, and a constraint is named by its position in the list. |
+| `score(cost, violations)` | Returns the cost plus each violation times its weight. Lower is better. |
+| `report(candidate, cost, violations, is_dead_end)` | Counts a candidate that the search visited, and copies it if it's the best so far. Returns its `score` and `is_new_best`. |
+| `end_round()` | Adapts the weights, and returns a `Change { constraint, before, after }` for each that moved. Score any candidates that you kept again after it. |
+| `best` | The cheapest valid `candidate` that was reported and its `cost`, or none. |
+| `penalties[i]` | A constraint's `weight`, and how often it was satisfied in this `round`, at this round's `dead_ends` and `overall`, as in `penalties[i].overall.percent()`. |
+
+Costs and violations are Ints, so count in cents, seconds or grams. A cost may be negative. `score` and `report` fail with a `Problem` if there isn't one violation for each constraint, if one is negative, or if the score doesn't fit in an Int. Each call takes time in proportion to the number of constraints.
+
+## How a weight moves
+Each `Constraint` has its own settings.
+
+| Setting | Default | Meaning |
+|-|-|-|
+| `start_weight` | 100 | The first weight. It has to be within the bounds, or building the `Constraint` panics. |
+| `min_weight`, `max_weight` | 1 and 1,000,000,000 | The bounds. Make all three equal for a fixed weight. |
+| `target_percent` | 50 | How often the constraint should be satisfied, from 1 to 100. At 100, its weight never fades. |
+| `step_percent` | 40 | How fast the weight moves. |
+
+When a round ends, the first of these that applies decides each weight:
+1. If the round's dead ends satisfied the constraint less often than its target, the weight is multiplied by `1 + step × distance`, and rounded up.
+2. If all of the round's reports together satisfied it more often than its target, the weight is divided by `1 + step × distance`, and rounded down.
+3. Otherwise it stays as it is.
+
+The distance is between that rate and the target, rounded up to a whole percent. So with the defaults, a round's only dead end takes a weight of 100 to 120 if it breaks the constraint, and a round that always satisfies it takes 100 to 83.
+
+- **Only dead ends raise a weight.** In a local search, those are the local minima. If you run many short searches, report each one's result as a dead end, and end the round after a batch of them. If your search never gets stuck, as in annealing, report every so many candidates as one.
+- **A weight moves by at least 1,** which is a large step for a small weight. With one dead end in each round and weights near 10, a target of 20% gave about 34%, where weights near 1,000 gave 21%. If the rate matters, use longer rounds, or count costs in a smaller unit.
+
+## What's proved
+- Every weight is a positive whole number within its bounds.
+- A score is the cost plus each violation times its weight. A candidate that breaks nothing scores exactly its cost, and one that breaks something scores more.
+- A candidate is refused only for the three reasons above, and a report that's refused changes nothing. Any other is counted once for each constraint, and changes no weight.
+- A constraint that was satisfied throughout a round never gains weight.
+- When a round ends, each weight rises, falls or stays as the three rules say, unless it's at the bound in that direction. The changes that are returned are exactly those that were made.
+- After any search, the best is a valid candidate that was reported, and no valid one was cheaper. Only a cheaper valid candidate replaces it.
+- No call overflows or indexes out of range, short of 2^63 reports.
+
+The proofs are checked with Int as the type of a candidate, and "valid" means that every violation that you reported for it was 0. How far a weight moves is only tested, against a model. That the rate settles near its target and that the demo's search does well are also only tested, and neither is promised for every search. The ranges of a `Constraint`'s settings are checked when it's built.
