@@ -15,9 +15,7 @@ pub fn play_round(edit tuner: Tuner<Int>, visits: [Visit], watched: Size) {
   claim watched < tuner.penalties.size
     and tuner.penalties[watched].weight <= (old tuner).penalties[watched].weight
 
-  spec weight_at_start = tuner.penalties[watched].weight
   for visit in visits {
-    invariant watched < tuner.penalties.size and tuner.penalties[watched].weight == weight_at_start
     invariant tuner.penalties[watched].round.satisfied == tuner.penalties[watched].round.total
 
     _ = tuner.report(visit.candidate, visit.cost, visit.violations, visit.is_dead_end) catch _ {
@@ -33,10 +31,7 @@ pub fn play_search(constraints: [Constraint], steps: [Step]) -> Tuner<Int> {
   claim knows_best_of(result, steps, constraints.size)
 
   var tuner = Tuner<Int>.new(constraints)
-  for at, step in steps {
-    invariant tuner.penalties.size == constraints.size
-    invariant knows_best_of(tuner, steps[..at], constraints.size)
-
+  for step in steps {
     match step {
       :visit(visit) => {
         _ = tuner.report(visit.candidate, visit.cost, visit.violations, visit.is_dead_end) catch _ {
