@@ -7,13 +7,12 @@ must only panic explicitly
 import ./penalty
 import ./tally
 
-pub type Percent = tally.Percent
-
 pub type Constraint = penalty.Constraint
 pub type Penalty = penalty.Penalty
+pub type Percent = tally.Percent
 pub type StepPercent = penalty.StepPercent
-pub type TargetPercent = penalty.TargetPercent
 pub type Tally = tally.Tally
+pub type TargetPercent = penalty.TargetPercent
 pub type Weight = penalty.Weight
 
 // Why a candidate couldn't be scored. A constraint is named by its position.
