@@ -154,6 +154,10 @@ pub fn Tuner.end_round(edit self) -> List<Change> {
     if before.round.satisfied == before.round.total { @penalties[i].weight <= before.weight }
   }
 
+  // No round makes a weight lurch: the larger of the old and the new is within one step of the
+  // smaller, give or take 1 for rounding.
+  claim every i, before in old @penalties { @penalties[i].is_within_a_step_of(before.weight) }
+
   // Each change that's returned is real, they're in order, and none is left out.
   claim every change in result { change.is_between(old @penalties, @penalties) }
   claim every i in 1..result.size { result[i - 1].constraint < result[i].constraint }

@@ -124,6 +124,26 @@ test "even a small weight moves" {
   expect weight_after(Constraint { start_weight: 2, step_percent: 1 }, "S") == 1
 }
 
+test "a large weight or a large step moves in the same proportion" {
+  heavy = Constraint { start_weight: 6_000_000_000_000_000_001, max_weight: Int.max_value() }
+  expect weight_after(heavy, "B") == 7_200_000_000_000_000_002
+  expect weight_after(heavy, "S") == 5_000_000_000_000_000_000
+
+  steep = Constraint {
+    start_weight: 100_000_000,
+    max_weight: Int.max_value(),
+    step_percent: 4_000_000_000,
+  }
+
+  expect weight_after(steep, "B") == 2_000_000_100_000_000
+  expect weight_after(steep, "S") == 4
+}
+
+test "a long round moves a weight as far as a short one with the same rate" {
+  expect weight_after(Constraint {}, "BBBS".repeat(25_000)) == 110
+  expect weight_after(Constraint {}, "sssb".repeat(25_000)) == 90
+}
+
 test "a weight stops at its bounds" {
   narrow = Constraint { min_weight: 95, max_weight: 105 }
   expect weight_after(narrow, "B") == 105 and weight_after(narrow, "S") == 95

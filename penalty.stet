@@ -50,6 +50,7 @@ internal fn Penalty.record(edit self, is_satisfied: Bool, is_dead_end: Bool) {
 
 internal fn Penalty.end_round(edit self) {
   claim @has_adapted(old self)
+  claim @is_within_a_step_of(old @weight)
 
   @weight = @next_weight()
   @round = Tally {}
@@ -88,7 +89,24 @@ pub spec fn Penalty.persists_at_dead_ends(self) -> Bool {
   @dead_ends.is_below(@constraint.target_percent)
 }
 
-// Whether this is `before` at the start of the next round, with its weight moved the right way.
+// The weight that README.md's three rules give when the round ends. It shares no arithmetic with
+// `next_weight`, so that one slip can't change both.
+pub spec fn Penalty.weight_by_the_rules(self) -> Int {
+  target = @constraint.target_percent
+  step = @constraint.step_percent
+  if @persists_at_dead_ends() {
+    raised = (@weight * (10_000 + step * @dead_ends.distance_from(target))).ceil_div(10_000)
+    min(raised, @constraint.max_weight)
+  } else if @round.is_above(target) {
+    faded = (@weight * 10_000).floor_div(10_000 + step * @round.distance_from(target))
+    max(faded, @constraint.min_weight)
+  } else {
+    @weight
+  }
+}
+
+// Whether this is `before` at the start of the next round, with its weight moved the right way and
+// by the right amount.
 pub spec fn Penalty.has_adapted(self, before: Penalty) -> Bool {
   limits = before.constraint
   moved_rightly = if before.persists_at_dead_ends() {
@@ -100,10 +118,16 @@ pub spec fn Penalty.has_adapted(self, before: Penalty) -> Bool {
   }
 
   moved_rightly
+    and @weight == before.weight_by_the_rules()
     and @constraint == before.constraint
     and @overall == before.overall
     and @round.total == 0
     and @dead_ends.total == 0
+}
+
+pub spec fn Penalty.is_within_a_step_of(self, other: Int) -> Bool {
+  (@weight - 1) * 100 < other * (100 + @constraint.step_percent)
+    and other * 100 < (@weight + 1) * (100 + @constraint.step_percent)
 }
 
 // Whether this is `before` with one more report counted, and nothing else changed.

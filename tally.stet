@@ -22,6 +22,7 @@ pub fn Tally.percent(self) -> Percent? {
 internal fn Tally.points_above(self, target: Percent) -> Int {
   claim -100 <= result <= 100
   claim (result > 0) == @is_above(target) and (result < 0) == @is_below(target)
+  claim result.abs() == @distance_from(target)
 
   if @total == 0 { return 0 }
   excess = i128(@satisfied) * 100 - i128(target) * @total
@@ -33,6 +34,11 @@ internal fn Tally.points_above(self, target: Percent) -> Int {
 pub spec fn Tally.is_above(self, target: Int) -> Bool { @satisfied * 100 > target * @total }
 
 pub spec fn Tally.is_below(self, target: Int) -> Bool { @satisfied * 100 < target * @total }
+
+// How many percentage points the share is from the target, on either side, rounded up.
+pub spec fn Tally.distance_from(self, target: Int) -> Int {
+  if @total == 0 { 0 } else { (@satisfied * 100 - target * @total).abs().ceil_div(@total) }
+}
 
 pub spec fn Tally.is_one_more_than(self, before: Tally, is_satisfied: Bool) -> Bool {
   @total == before.total + 1 and @satisfied == before.satisfied + if is_satisfied { 1 } else { 0 }

@@ -1,7 +1,7 @@
 // Compares the tuner with a slow model that keeps every report, and finds each new weight by
 // counting up or down to it.
 
-import penalties { Change, Constraint, TargetPercent, Tuner }
+import penalties { Change, Constraint, StepPercent, TargetPercent, Tuner, Weight }
 
 // These are small, so that costs tie, violations are often 0, and weights reach their bounds.
 type Cost = Int where -3 <= it <= 3
@@ -93,5 +93,38 @@ test "the tuner agrees with a model that keeps every report" (
     cheapest = valid.sorted_by(at => (visits[at].cost, at)).first()
     expect tuner.best?.candidate == cheapest
     expect tuner.best?.cost == cheapest.map(at => Int(visits[at].cost))
+  }
+}
+
+// Counting up to a weight only suits small ones. So this test takes any weights and any step, and
+// checks that the new weight is the one at which that count would stop.
+test "a weight of any size moves as far as the rules say" (
+  weights: [Weight; 3],
+  target_percent: TargetPercent,
+  step_percent: StepPercent,
+  dead_ends: List<Bool>,
+) {
+  [min_weight, start_weight, max_weight] = weights.sorted() else panic("there are three weights")
+  constraint = Constraint { start_weight, min_weight, max_weight, target_percent, step_percent }
+  var tuner = Tuner<Int>.new([constraint])
+  for is_satisfied in dead_ends {
+    _ = tuner.report(0, 0, [if is_satisfied { 0 } else { 1 }], is_dead_end: true)
+  }
+
+  _ = tuner.end_round()
+  satisfied = dead_ends.count(is_satisfied => is_satisfied)
+  shortfall = points_short(satisfied, dead_ends.size, target_percent)
+  surplus = points_short(dead_ends.size - satisfied, dead_ends.size, 100 - target_percent)
+  factor = 10_000 + i128(step_percent) * max(shortfall, surplus)
+  before = i128(start_weight)
+  after = i128(tuner.penalties[0].weight)
+
+  expect min_weight <= after <= max_weight
+  if shortfall > 0 {
+    expect (after - 1) * 10_000 < before * factor
+    expect after * 10_000 >= before * factor or after == max_weight
+  } else {
+    expect (after + 1) * factor > before * 10_000
+    expect after * factor <= before * 10_000 or after == min_weight
   }
 }
