@@ -19,3 +19,4 @@
 - A dead end counts toward the round's rate too, so report each visit once.
 - Ending a round that had no reports changes nothing.
 - A negative violation is refused and not read as 0, since it could be an equality that's broken from below.
+- A candidate with several problems is refused for the first: a wrong count, and then whichever of a negative violation and too large a score comes first in the list.

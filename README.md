@@ -70,7 +70,8 @@ The distance is between that rate and the target, rounded up to a whole percent.
 ## What's proved
 - Every weight is a positive whole number within its bounds.
 - A score is the cost plus each violation times its weight. A candidate that breaks nothing scores exactly its cost, and one that breaks something scores more.
-- A candidate is refused only for the three reasons above, and a report that's refused changes nothing. Any other is counted once for each constraint, and changes no weight.
+- A candidate is refused only for the three reasons above, and the `Problem` is one that it really has: the true counts, the first constraint with a negative violation, or a score that's too large.
+- A report that's refused changes nothing. Any other is counted once for each constraint, and changes no weight.
 - A constraint that was satisfied throughout a round never gains weight.
 - When a round ends, each weight becomes exactly what the three rules give, or stops at its bound. It's never multiplied or divided by more than `1 + step`, apart from rounding. The changes that are returned are exactly those that were made.
 - After any search, the best is a valid candidate that was reported, and no valid one was cheaper. Only a cheaper valid candidate replaces it.

@@ -70,6 +70,7 @@ pub fn Tuner.new(constraints: [Constraint]) -> Tuner<Candidate> {
 // This records nothing, so use it to compare moves that the search may not make.
 pub fn Tuner.score(self, cost: Int, violations: [Int]) -> Int fails Problem {
   claim succeeds == @can_score(cost, violations)
+  claim if fails problem { @is_first_problem(problem, cost, violations) }
   claim if succeeds { result == cost + total_penalty(@penalties, violations) }
 
   // A candidate that breaks nothing scores exactly its cost, and no violation is free.
@@ -107,6 +108,7 @@ pub fn Tuner.report(
     and if old @best is some(best) { cost < best.cost } else { true }
 
   claim succeeds == (old self).can_score(cost, violations)
+  claim if fails problem { (old self).is_first_problem(problem, cost, violations) }
   claim if fails { identical(self, old self) }
   claim if succeeds {
     result.score == cost + total_penalty(old @penalties, violations)
@@ -186,6 +188,24 @@ pub spec fn Tuner.can_score(self, cost: Int, violations: [Int]) -> Bool {
   violations.size == @penalties.size
     and (every violation in violations { violation >= 0 })
     and cost + total_penalty(@penalties, violations) <= Int.max_value()
+}
+
+// Whether the candidate really has this problem, and no earlier one. The count is checked first,
+// and then each violation in order.
+pub spec fn Tuner.is_first_problem(self, problem: Problem, cost: Int, violations: [Int]) -> Bool {
+  match problem {
+    :wrong_count(expected, given) =>
+      expected == @penalties.size and given == violations.size and given != expected
+    :negative_violation(at) => violations.size == @penalties.size
+      and 0 <= at < violations.size
+      and violations[at] < 0
+      and (every i in 0..at { violations[i] >= 0 })
+      and cost + total_penalty(@penalties, violations[..at]) <= Int.max_value()
+    :score_too_large => violations.size == @penalties.size and any last in 0..violations.size {
+      (every i in 0..=last { violations[i] >= 0 })
+        and cost + total_penalty(@penalties, violations[..last + 1]) > Int.max_value()
+    }
+  }
 }
 
 pub spec fn total_penalty(penalties: [Penalty], violations: [Int]) -> Int {

@@ -20,6 +20,29 @@ test "violations have to match the constraints, and can't be negative" {
   expect tuner.score(0, [3, -1]) fails :negative_violation(1)
 }
 
+test "a refusal names the first problem" {
+  var tuner = tuner_with([10, 7, 3])
+  largest = Int.max_value()
+  (violations, problem) = each(
+    ([-1, 0, 0], Problem.negative_violation(0)),
+    ([4, Int.min_value(), 0], Problem.negative_violation(1)),
+    ([0, -1, -2], Problem.negative_violation(1)),
+    ([-1, largest, 0], Problem.negative_violation(0)),
+    ([largest, -1, 0], Problem.score_too_large),
+  )
+
+  expect tuner.score(0, violations) fails problem
+  expect tuner.report("refused", 0, violations, is_dead_end: true) fails problem
+}
+
+test "a wrong count is named before any other problem" {
+  var tuner = tuner_with([10, 7, 3])
+  given = each(0, 2, 4, 1000)
+  violations = List.filled(given, -1)
+  expect tuner.score(0, violations) fails :wrong_count(3, given)
+  expect tuner.report("refused", 0, violations, is_dead_end: true) fails :wrong_count(3, given)
+}
+
 test "a score is refused only if it doesn't fit in an Int" {
   largest = Int.max_value()
   expect tuner_with([1]).score(largest - 1, [1]) == largest
