@@ -53,9 +53,9 @@ Each `Constraint` has its own settings.
 | Setting | Default | Meaning |
 |-|-|-|
 | `start_weight` | 100 | The first weight. It has to be within the bounds, or building the `Constraint` panics. |
-| `min_weight`, `max_weight` | 1 and 1,000,000,000 | The bounds. Make all three equal for a fixed weight. |
+| `min_weight`, `max_weight` | 1 and 1,000,000,000 | The bounds, which may be any Ints from 1 up. Make all three equal for a fixed weight. |
 | `target_percent` | 50 | How often the constraint should be satisfied, from 1 to 100. At 100, its weight never fades. |
-| `step_percent` | 40 | How fast the weight moves. |
+| `step_percent` | 40 | How fast the weight moves, from 1 to 4,294,967,295. |
 
 When a round ends, the first of these that applies decides each weight:
 1. If the round's dead ends satisfied the constraint less often than its target, the weight is multiplied by `1 + step × distance`, and rounded up.
@@ -69,6 +69,7 @@ The distance is between that rate and the target, rounded up to a whole percent.
 
 ## What's proved
 - Every weight is a positive whole number within its bounds.
+- Any settings in the ranges above can start a search, and a `Constraint` never holds any others.
 - A score is the cost plus each violation times its weight. A candidate that breaks nothing scores exactly its cost, and one that breaks something scores more.
 - A candidate is refused only for the three reasons above, and the `Problem` is one that it really has: the true counts, the first constraint with a negative violation, or a score that's too large.
 - A report that's refused changes nothing. Any other is counted once for each constraint, and changes no weight.
@@ -77,4 +78,4 @@ The distance is between that rate and the target, rounded up to a whole percent.
 - After any search, the best is a valid candidate that was reported, and no valid one was cheaper. Only a cheaper valid candidate replaces it.
 - No call overflows or indexes out of range, short of 2^63 reports.
 
-The proofs are checked with Int as the type of a candidate, and "valid" means that every violation that you reported for it was 0. That the rate settles near its target and that the demo's search does well are also only tested, and neither is promised for every search. The ranges of a `Constraint`'s settings are checked when it's built.
+The proofs are checked with Int as the type of a candidate, and "valid" means that every violation that you reported for it was 0. That the rate settles near its target and that the demo's search does well are also only tested, and neither is promised for every search. The defaults are only tested. Settings that are out of range are caught at run time, by a panic when the `Constraint` is built.

@@ -1,10 +1,43 @@
-// Laws about a whole round and a whole search. They speak of what the caller reported, and not of
-// the tuner's own counts. This file is only here for its proofs, and users can't import it.
+// Laws about the settings, a whole round and a whole search. They speak of what the caller gave,
+// and not of the tuner's own counts. This file is only here for its proofs, and users can't import
+// it.
 
 import ./penalties { Constraint, Tuner, breaks_nothing }
 
 pub data Visit { candidate: Int, cost: Int, violations: List<Int>, is_dead_end: Bool }
 pub type Step = visit(Visit) | end_round
+
+// The ranges in README.md. They're written out in plain Ints, so that a change to the types of the
+// settings can't change them too.
+spec fn is_in_range(low: Int, start: Int, high: Int, target: Int, step: Int) -> Bool {
+  1 <= low <= start <= high and 1 <= target <= 100 and 1 <= step <= 4_294_967_295
+}
+
+// Any settings that are in range can start a search.
+pub fn start_search(low: Int, start: Int, high: Int, target: Int, step: Int) -> Tuner<Int> {
+  proved require is_in_range(low, start, high, target, step)
+
+  claim never panics
+  claim result.penalties.size == 1 and result.penalties[0].weight == start
+
+  Tuner.new([
+    Constraint {
+      start_weight: start,
+      min_weight: low,
+      max_weight: high,
+      target_percent: target,
+      step_percent: u32(step),
+    },
+  ])
+}
+
+// No other settings can be built.
+pub proof fn settings_are_in_range(settings: Constraint) {
+  claim is_in_range(
+    settings.min_weight, settings.start_weight, settings.max_weight, settings.target_percent,
+    settings.step_percent,
+  )
+}
 
 // A constraint that's satisfied throughout a round never gains weight, whatever came before. The
 // round starts with nothing counted, which is how both `new` and `end_round` leave a tuner.
