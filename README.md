@@ -73,9 +73,11 @@ The distance is between that rate and the target, rounded up to a whole percent.
 - A score is the cost plus each violation times its weight. A candidate that breaks nothing scores exactly its cost, and one that breaks something scores more.
 - A candidate is refused only for the three reasons above, and the `Problem` is one that it really has: the true counts, the first constraint with a negative violation, or a score that's too large.
 - A report that's refused changes nothing. Any other is counted once for each constraint, and changes no weight.
+- A tally's `percent()` is its share rounded down, or none if it's empty.
+- Only `end_round` changes a weight, and no call changes a constraint's settings.
 - A constraint that was satisfied throughout a round never gains weight.
 - When a round ends, each weight becomes exactly what the three rules give, or stops at its bound. It's never multiplied or divided by more than `1 + step`, apart from rounding. The changes that are returned are exactly those that were made.
 - After any search, the best is a valid candidate that was reported, and no valid one was cheaper. Only a cheaper valid candidate replaces it.
-- No call overflows or indexes out of range, short of 2^63 reports.
+- No call of a `Tuner` panics, overflows or indexes out of range, short of 2^63 reports.
 
 The proofs are checked with Int as the type of a candidate, and "valid" means that every violation that you reported for it was 0. That the rate settles near its target and that the demo's search does well are also only tested, and neither is promised for every search. The defaults are only tested. Settings that are out of range are caught at run time, by a panic when the `Constraint` is built.

@@ -50,8 +50,18 @@ pub type Tuner<Candidate: Owned + Copy> {
   pub readonly best: Best<Candidate>? = none,
 }
   claim every pub method except [report] { identical(@best, old @best) }
+  // The settings stay as they were given, and weights change only when a round ends.
+  claim every pub method {
+    @penalties.size == old @penalties.size
+      and every i, after in @penalties { after.constraint == (old @penalties[i]).constraint }
+  }
+  claim every pub method except [end_round] {
+    @penalties.size == old @penalties.size
+      and every i, after in @penalties { after.weight == (old @penalties[i]).weight }
+  }
 
 pub fn Tuner.new(constraints: [Constraint]) -> Tuner<Candidate> {
+  claim never panics
   claim result.best is none and result.penalties.size == constraints.size
   claim every i, constraint in constraints {
     result.penalties[i].constraint == constraint
@@ -69,6 +79,7 @@ pub fn Tuner.new(constraints: [Constraint]) -> Tuner<Candidate> {
 // violation for each constraint, which is 0 if it's satisfied, and otherwise how far it's broken.
 // This records nothing, so use it to compare moves that the search may not make.
 pub fn Tuner.score(self, cost: Int, violations: [Int]) -> Int fails Problem {
+  claim never panics
   claim succeeds == @can_score(cost, violations)
   claim if fails problem { @is_first_problem(problem, cost, violations) }
   claim if succeeds { result == cost + total_penalty(@penalties, violations) }
@@ -148,6 +159,7 @@ fn Tuner.is_cheaper_than_best(self, cost: Int) -> Bool {
 //
 // Scores from before a change can't be compared with later ones, so score any that you kept again.
 pub fn Tuner.end_round(edit self) -> List<Change> {
+  claim never panics
   claim @penalties.size == old @penalties.size
   claim every i, after in @penalties { after.has_adapted(old @penalties[i]) }
 

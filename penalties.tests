@@ -188,6 +188,19 @@ test "ending a round returns the weights that moved, and later scores use them" 
   expect tuner.score(7, [2, 0, 0]) == 247
 }
 
+// A call that took time in proportion to the square of this number would run out of time.
+test "a search can have half a million constraints" {
+  count = 500_000
+  var tuner = Tuner<Text>.new(List.filled(count, Constraint {}))
+  violations = List.filled_by(count, i => i % 2)
+  expect tuner.report("stuck", 7, violations, is_dead_end: true).score == 7 + 100 * count / 2
+  expect tuner.end_round() == List.filled_by(count, constraint => {
+    Change { constraint, before: 100, after: if constraint % 2 == 1 { 120 } else { 83 } }
+  })
+
+  expect tuner.score(7, violations) == 7 + 120 * count / 2
+}
+
 test "a round's dead ends don't count against the next" {
   var tuner = tuner_with([100])
   _ = tuner.report("stuck", 0, [1], is_dead_end: true)

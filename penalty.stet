@@ -33,6 +33,7 @@ pub type Penalty {
   pub readonly overall: Tally = Tally {},
 }
   claim 1 <= @constraint.min_weight <= @weight <= @constraint.max_weight
+  claim @dead_ends.total <= @round.total <= @overall.total
   // A constraint that a dead end broke wasn't satisfied throughout the round.
   claim @dead_ends.total - @dead_ends.satisfied <= @round.total - @round.satisfied
 

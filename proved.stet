@@ -39,6 +39,17 @@ pub proof fn settings_are_in_range(settings: Constraint) {
   )
 }
 
+// No report panics, whatever is in it, until there have been more than an Int can count.
+pub fn play_visit(edit tuner: Tuner<Int>, visit: Visit) {
+  proved require every each in tuner.penalties { each.overall.total < Int.max_value() }
+
+  claim never panics
+
+  _ = tuner.report(visit.candidate, visit.cost, visit.violations, visit.is_dead_end) catch _ {
+    return
+  }
+}
+
 // A constraint that's satisfied throughout a round never gains weight, whatever came before. The
 // round starts with nothing counted, which is how both `new` and `end_round` leave a tuner.
 pub fn play_round(edit tuner: Tuner<Int>, visits: [Visit], watched: Size) {

@@ -14,6 +14,10 @@ internal fn Tally.add(edit self, is_satisfied: Bool) {
 
 // Returns the share that met the constraint, rounded down, or none if nothing has been counted.
 pub fn Tally.percent(self) -> Percent? {
+  claim never panics
+  claim (result is none) == (@total == 0)
+  claim if result is some(share) { share * @total <= @satisfied * 100 < (share + 1) * @total }
+
   if @total == 0 { none } else { Int(i128(@satisfied) * 100 / @total) }
 }
 
