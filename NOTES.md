@@ -4,6 +4,7 @@
 - **What is a round, and what is a dead end?** The spec defines neither. Here the caller decides both: each report says whether the search is stuck at that candidate, and a round lasts until the caller ends it.
 - **When does a constraint "persist at dead ends"?** Here, when the share of the round's dead ends that satisfied it is below its target rate. With one dead end in a round, that means that the dead end broke it.
 - **Should a constraint that is often broken, but never at a dead end, gain weight?** The spec only raises weights at dead ends, so here it doesn't. It keeps its weight.
+- **Is the target rate for each constraint, or for the whole candidate?** Here it's for each constraint, and the default is 50%. With many constraints, the search then may not "keep crossing the edge of feasibility" as the spec says, since it may never satisfy them all at once. The rule is kept as it is, and README.md gives the limit.
 
 ## Rules that must always hold
 1. Every weight is a positive whole number within the bounds that I gave it.

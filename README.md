@@ -1,5 +1,5 @@
 # penalties
-Penalty weights that adapt during your own search. Timetabling, routing and layout searches often allow broken constraints at a price, and those prices are hard to choose by hand. Tell a `Tuner` what each candidate costs and how far it breaks each constraint. It raises the weights of the constraints that persist at dead ends, and lets the others fade, so that the search keeps crossing the edge of feasibility. It also remembers the best valid candidate.
+Penalty weights that adapt during your own search. Timetabling, routing and layout searches often allow broken constraints at a price, and those prices are hard to choose by hand. Tell a `Tuner` what each candidate costs and how far it breaks each constraint. It raises the weights of the constraints that persist at dead ends, and lets the others fade, so that the search keeps crossing the edge of feasibility. It also remembers the best valid candidate. With dozens of constraints, the default settings may never reach a valid one, so read [With many constraints](#with-many-constraints).
 
 Add it to a Stet project with `stet add PATH_TO_THIS_FOLDER local/penalties`. This program then buys as few crates as it can, when each costs 500 and holds 6, and 40 bottles have to fit:
 
@@ -66,6 +66,19 @@ The distance is between that rate and the target, rounded up to a whole percent.
 
 - **Only dead ends raise a weight.** In a local search, those are the local minima. If you run many short searches, report each one's result as a dead end, and end the round after a batch of them. If your search never gets stuck, as in annealing, report every so many candidates as one.
 - **A weight moves by at least 1,** which is a large step for a small weight. With one dead end in each round and weights near 10, a target of 20% gave about 34%, where weights near 1,000 gave 21%. If the rate matters, use longer rounds, or count costs in a smaller unit.
+
+## With many constraints
+**With the default settings, a search that has many constraints may never reach a valid candidate.** The target is for each constraint alone, and a valid candidate has to satisfy them all at once. At 50%, the weights can fade until nearly every dead end breaks one constraint or another. The default is only tested to work with one constraint and with three.
+
+These two local searches have one dead end in each round, and both problems have valid solutions. They're in tests/many_constraints.tests.
+
+| `target_percent` | 150 jobs in 30 workshops, for 500 rounds | 60 exams with 340 clash constraints, for 1,500 rounds |
+|-|-|-|
+| 50, the default | No valid plan | No valid timetable |
+| 99 | 54 rounds ended valid, and the best cost 19,885 | 32 rounds ended valid, and the best cost 13,137 |
+| 100 | 495 rounds ended valid, and the best cost 20,488 | 1,484 rounds ended valid, and the best cost 13,324 |
+
+So if `best` stays none, raise `target_percent` to 99 or 100. Even 95 found no timetable. At 100 no weight ever fades, so nothing pulls the search back across the edge: it stays at its first valid dead end unless you move it yourself. No target is sure to find a valid candidate.
 
 ## What's proved
 - Every weight is a positive whole number within its bounds.
