@@ -65,7 +65,7 @@ When a round ends, the first of these that applies decides each weight:
 The distance is between that rate and the target, rounded up to a whole percent. So with the defaults, a round's only dead end takes a weight of 100 to 120 if it breaks the constraint, and a round that always satisfies it takes 100 to 83.
 
 - **Only dead ends raise a weight.** In a local search, those are the local minima. If you run many short searches, report each one's result as a dead end, and end the round after a batch of them. If your search never gets stuck, as in annealing, report every so many candidates as one.
-- **A weight moves by at least 1,** which is a large step for a small weight. With one dead end in each round and weights near 10, a target of 20% gave about 34%, where weights near 1,000 gave 21%. If the rate matters, use longer rounds, or count costs in a smaller unit.
+- **A weight moves by at least 1,** which is a large step for a small weight. With one dead end in each round, a target of 20% gave 34% where a weight of 10 was enough to satisfy the constraint half of the time, and 21% where that took 1,000. If the rate matters, use longer rounds, or count costs in a smaller unit.
 
 ## With many constraints
 **With the default settings, a search that has many constraints may never reach a valid candidate.** The target is for each constraint alone, and a valid candidate has to satisfy them all at once. At 50%, the weights can fade until nearly every dead end breaks one constraint or another. The default is only tested to work with one constraint and with three.

@@ -29,3 +29,9 @@ test "the rate settles near its target, from any starting weight and with rounds
   percent = settled_percent(constraint, each(1000, 1_000_000), round_size: each(1, 20))
   expect (percent - constraint.target_percent).abs() <= 3
 }
+
+test "small weights overshoot a low target, by as much as README.md says" {
+  constraint = Constraint { target_percent: 20 }
+  expect settled_percent(constraint, fair_weight: 10, round_size: 1) == 34
+  expect settled_percent(constraint, fair_weight: 1000, round_size: 1) == 21
+}
