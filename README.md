@@ -93,4 +93,11 @@ So if `best` stays none, raise `target_percent` to 99 or 100. Even 95 found no t
 - After any search, the best is a valid candidate that was reported, and no valid one was cheaper. Only a cheaper valid candidate replaces it.
 - No call of a `Tuner` panics, overflows or indexes out of range, short of 2^63 reports.
 
-The proofs are checked with Int as the type of a candidate, and "valid" means that every violation that you reported for it was 0. That the rate settles near its target and that the demo's search does well are also only tested, and neither is promised for every search. The defaults are only tested. Settings that are out of range are caught at run time, by a panic when the `Constraint` is built.
+**Where the proofs stop.** They're checked for two types of candidate, Int and the demo's array, and the tuner never looks inside one. They take your reports on trust: "valid" means that every violation that you reported was 0, and a dead end is whatever you marked as one. They don't cover running out of memory, and they don't say that a search will find anything.
+
+**Checked at run time.** Building a `Constraint` with a setting that's out of range panics.
+
+**Only tested:**
+- The defaults, the wording of each `Problem`, and the example above.
+- That calls take time in proportion to the number of constraints, by one round with half a million.
+- That the rate settles near its target, with one constraint, and that the demo's search does well, with three. Neither is promised for every search, and [with many constraints](#with-many-constraints) the defaults can fail.
