@@ -45,7 +45,7 @@ It prints `7 crates cost 3500`. demo/main.stet is a larger search, which compare
 | `best` | The cheapest valid `candidate` that was reported and its `cost`, or none. |
 | `penalties[i]` | A constraint's `weight`, and how often it was satisfied in this `round`, at this round's `dead_ends` and `overall`, as in `penalties[i].overall.percent()`. |
 
-Costs and violations are Ints, so count in cents, seconds or grams. A cost may be negative. `score` and `report` fail with a `Problem` if there isn't one violation for each constraint, if one is negative, or if the score doesn't fit in an Int. Each call takes time in proportion to the number of constraints.
+Costs and violations are Ints, so count in cents, seconds or grams. A cost may be negative. `score` and `report` fail with a `Problem` if there isn't one violation for each constraint, if one is negative, or if the score doesn't fit in an Int. Each call takes time in proportion to the number of constraints, apart from copying a new best.
 
 ## How a weight moves
 Each `Constraint` has its own settings.
@@ -99,5 +99,5 @@ So if `best` stays none, raise `target_percent` to 99 or 100. Even 95 found no t
 
 **Only tested:**
 - The defaults, the wording of each `Problem`, and the example above.
-- That calls take time in proportion to the number of constraints, by one round with half a million.
+- That calls take time in proportion to the number of constraints, by one round with half a million, and that only a new best is copied.
 - That the rate settles near its target, with one constraint, and that the demo's search does well, with three. Neither is promised for every search, and [with many constraints](#with-many-constraints) the defaults can fail.

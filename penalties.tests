@@ -201,6 +201,18 @@ test "a search can have half a million constraints" {
   expect tuner.score(7, violations) == 7 + 120 * count / 2
 }
 
+// Copying the candidate at each report would move 1.6 TB, and run out of time.
+test "a large candidate is copied only when it's a new best" {
+  var tuner = Tuner<List<Int>>.new([Constraint {}])
+  layout = List.filled(2_000_000, 7)
+  for round in 0..100_000 {
+    expect tuner.report(layout, 5, [round % 2], is_dead_end: true).is_new_best == (round == 0)
+    _ = tuner.end_round()
+  }
+
+  expect tuner.best?.candidate == layout
+}
+
 test "a round's dead ends don't count against the next" {
   var tuner = tuner_with([100])
   _ = tuner.report("stuck", 0, [1], is_dead_end: true)
