@@ -59,8 +59,21 @@ pub fn play_round(edit tuner: Tuner<Int>, visits: [Visit], watched: Size) {
   claim watched < tuner.penalties.size
     and tuner.penalties[watched].weight <= (old tuner).penalties[watched].weight
 
-  for visit in visits {
+  // If the round had a valid candidate, the weight falls, unless its settings forbid that.
+  spec before = (old tuner).penalties[watched]
+  claim if (any visit in visits { visit.is_valid((old tuner).penalties.size) })
+      and before.constraint.target_percent < 100
+      and before.weight > before.constraint.min_weight {
+    tuner.penalties[watched].weight < before.weight
+  }
+
+  for at, visit in visits {
     invariant tuner.penalties[watched].round.satisfied == tuner.penalties[watched].round.total
+    invariant tuner.penalties[watched].constraint == before.constraint
+    invariant tuner.penalties[watched].weight == before.weight
+    invariant tuner.penalties.size == (old tuner).penalties.size
+    invariant tuner.penalties[watched].round.total > 0
+      or every i in 0..at { not visits[i].is_valid(tuner.penalties.size) }
 
     _ = tuner.report(visit.candidate, visit.cost, visit.violations, visit.is_dead_end) catch _ {
       continue
