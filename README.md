@@ -65,7 +65,8 @@ When a round ends, the first of these that applies decides each weight:
 The distance is between that rate and the target, rounded up to a whole percent. So with the defaults, a round's only dead end takes a weight of 100 to 120 if it breaks the constraint, and a round that always satisfies it takes 100 to 83.
 
 - **Only dead ends raise a weight.** In a local search, those are the local minima. If you run many short searches, report each one's result as a dead end, and end the round after a batch of them. If your search never gets stuck, as in annealing, report every so many candidates as one.
-- **A weight moves by at least 1,** which is a large step for a small weight. With one dead end in each round, a target of 20% gave 34% where a weight of 10 was enough to satisfy the constraint half of the time, and 21% where that took 1,000. If the rate matters, use longer rounds, or count costs in a smaller unit.
+- **A weight moves by at least 1,** which is a large step for a small weight. With one dead end in each round, a target of 20% gave 34% where a weight of 10 was enough to satisfy the constraint half of the time, and 21% where that took 1,000. Counting costs in a smaller unit makes the weights larger.
+- **If the rate matters, have many dead ends in each round.** More ordinary reports don't help: with one dead end among a round's 20 reports, a target of 50% gave 69%, and 20% gave 43%. A large step misses too: at a `step_percent` of 1,000, 20% gave 33%. Twenty dead ends in each round brought a target of 20% to within 3 points in both cases, and with small weights too.
 
 ## With many constraints
 **With the default settings, a search that has many constraints may never reach a valid candidate.** The target is for each constraint alone, and a valid candidate has to satisfy them all at once. At 50%, the weights can fade until nearly every dead end breaks one constraint or another. The default is only tested to work with one constraint and with three.
@@ -100,4 +101,4 @@ So if `best` stays none, raise `target_percent` to 99 or 100. Even 95 found no t
 **Only tested:**
 - The defaults, the wording of each `Problem`, and the example above.
 - That calls take time in proportion to the number of constraints, by one round with half a million, and that only a new best is copied.
-- That the rate settles near its target, with one constraint, and that the demo's search does well, with three. Neither is promised for every search, and [with many constraints](#with-many-constraints) the defaults can fail.
+- That the rate settles near its target, with one constraint and [enough dead ends](#how-a-weight-moves), and that the demo's search does well, with three. Neither is promised for every search, and [with many constraints](#with-many-constraints) the defaults can fail.

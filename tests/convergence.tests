@@ -4,17 +4,23 @@ import penalties { Constraint, Tuner, Weight }
 import random
 
 // The stand-in satisfies its constraint more often as the weight grows, and half of the time when
-// the weight is `fair_weight`. Every report is a dead end. Returns the percentage that satisfied
-// it.
-fn settled_percent(constraint: Constraint, fair_weight: Weight, round_size: Int) -> Int {
+// the weight is `fair_weight`. Every report is a dead end, unless `dead_end_every` spaces them out.
+// Returns the percentage that satisfied it.
+fn settled_percent(
+  constraint: Constraint,
+  fair_weight: Weight,
+  round_size: Int,
+  dead_end_every: Int = 1,
+) -> Int {
   var tuner = Tuner<Int>.new([constraint]), rng = random.new(1), satisfied = 0
   settling_rounds = 1000
   measured_rounds = 4000
   for round in 0..settling_rounds + measured_rounds {
-    for _ in 0..round_size {
+    for count in 1..=round_size {
       weight = tuner.penalties[0].weight
       is_satisfied = rng.below(weight + fair_weight) < weight
-      _ = tuner.report(0, 0, [if is_satisfied { 0 } else { 1 }], is_dead_end: true)
+      is_dead_end = count % dead_end_every == 0
+      _ = tuner.report(0, 0, [if is_satisfied { 0 } else { 1 }], is_dead_end)
       if is_satisfied and round >= settling_rounds { satisfied += 1 }
     }
 
@@ -34,4 +40,22 @@ test "small weights overshoot a low target, by as much as README.md says" {
   constraint = Constraint { target_percent: 20 }
   expect settled_percent(constraint, fair_weight: 10, round_size: 1) == 34
   expect settled_percent(constraint, fair_weight: 1000, round_size: 1) == 21
+}
+
+test "one dead end among many reports overshoots the target, by as much as README.md says" {
+  (target_percent, percent) = each((20, 43), (50, 69))
+  constraint = Constraint { target_percent }
+  expect settled_percent(constraint, 1000, round_size: 20, dead_end_every: 20) == percent
+}
+
+test "a large step overshoots a low target, by as much as README.md says" {
+  constraint = Constraint { target_percent: 20, step_percent: 1000 }
+  expect settled_percent(constraint, fair_weight: 1000, round_size: 1) == 33
+}
+
+test "twenty dead ends in each round bring the rate back near its target" {
+  (step_percent, fair_weight, dead_end_every) = each((40, 10, 1), (1000, 1000, 1), (40, 1000, 20))
+  constraint = Constraint { target_percent: 20, step_percent: u32(step_percent) }
+  percent = settled_percent(constraint, fair_weight, 20 * dead_end_every, dead_end_every)
+  expect (percent - 20).abs() <= 3
 }
