@@ -65,6 +65,7 @@ When a round ends, the first of these that applies decides each weight:
 The distance is between that rate and the target, rounded up to a whole percent. So with the defaults, a round's only dead end takes a weight of 100 to 120 if it breaks the constraint, and a round that always satisfies it takes 100 to 83.
 
 - **Only dead ends raise a weight.** In a local search, those are the local minima. If you run many short searches, report each one's result as a dead end, and end the round after a batch of them. If your search never gets stuck, as in annealing, report every so many candidates as one.
+- **If each short search starts from a broken candidate, report only its result.** The steps on the way count toward rule 2, so they can keep a weight from ever fading, even when every result satisfies the constraint. On the demo's problem, reporting them left the best at 4,290, and leaving them out gave 3,890.
 - **A weight moves by at least 1,** which is a large step for a small weight. With one dead end in each round, a target of 20% gave 34% where a weight of 10 was enough to satisfy the constraint half of the time, and 21% where that took 1,000. Counting costs in a smaller unit makes the weights larger.
 - **If the rate matters, have many dead ends in each round.** More ordinary reports don't help: with one dead end among a round's 20 reports, a target of 50% gave 69%, and 20% gave 43%. A large step misses too: at a `step_percent` of 1,000, 20% gave 33%. Twenty dead ends in each round brought a target of 20% to within 3 points in both cases, and with small weights too.
 

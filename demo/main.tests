@@ -38,3 +38,29 @@ test "from any starting weight, the search gets within 1% of the cheapest valid 
     expect best.cost * 100 <= lowest * 101
   }
 }
+
+// Runs many short searches, which all start with the first workshop overloaded. Each is a round.
+fn search_with_restarts(start_weight: Int, reports_each_step: Bool) -> Tuner<Plan> {
+  var tuner = Tuner<Plan>.new(List.filled(hours_available.size, Constraint { start_weight }))
+  for _ in 0..200 {
+    var plan: Plan = [0; 12]
+    while improve(tuner, plan) is some(next) {
+      if reports_each_step { _ = tuner.report(plan, cost(plan), overtime(plan), false) }
+      plan = copy next
+    }
+
+    _ = tuner.report(plan, cost(plan), overtime(plan), is_dead_end: true)
+    _ = tuner.end_round()
+  }
+
+  tuner
+}
+
+test "reporting the steps from a broken start keeps a weight from fading, as README.md says" {
+  (start_weight, stuck_cost, free_cost) = each((100, 4290, 3890), (10_000, 4080, 3930))
+  stuck = search_with_restarts(start_weight, reports_each_step: true)
+  expect stuck.penalties[0].weight == start_weight and stuck.best?.cost == stuck_cost
+
+  free = search_with_restarts(start_weight, reports_each_step: false)
+  expect free.penalties[0].weight < 100 and free.best?.cost == free_cost
+}
