@@ -137,6 +137,27 @@ test "any other fades while it's satisfied more often than its target" {
   expect weight_after(Constraint { target_percent: 90 }, "S") == 96
 }
 
+test "a weight fades if the dead end satisfies it, whatever the steps before broke" {
+  var tuner = Tuner<Text>.new([Constraint { start_weight: 10_000 }])
+  for _ in 0..3 { _ = tuner.report("step", 0, [1], is_dead_end: false) }
+  _ = tuner.report("result", 0, [0], is_dead_end: true)
+  expect tuner.end_round() == [Change { constraint: 0, before: 10_000, after: 8333 }]
+  expect tuner.penalties[0].weight == 8333
+}
+
+test "ordinary reports make a weight fade only in a round with no dead end" {
+  var tuner = Tuner<Text>.new([Constraint {}])
+  for _ in 0..8 { _ = tuner.report("step", 0, [0], is_dead_end: false) }
+  for violation in [0, 1] {
+    _ = tuner.report("result", 0, [violation], is_dead_end: true)
+  }
+
+  expect tuner.end_round().is_empty() and tuner.penalties[0].weight == 100
+
+  for violation in [0, 0, 0, 1] { _ = tuner.report("step", 0, [violation], is_dead_end: false) }
+  expect tuner.end_round() == [Change { constraint: 0, before: 100, after: 90 }]
+}
+
 test "otherwise a weight stays as it is" {
   expect weight_after(Constraint {}, each("", "sb", "SB", "bbb", "bbbS")) == 100
   expect weight_after(Constraint { target_percent: 100 }, "sS") == 100

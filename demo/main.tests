@@ -56,11 +56,8 @@ fn search_with_restarts(start_weight: Int, reports_each_step: Bool) -> Tuner<Pla
   tuner
 }
 
-test "reporting the steps from a broken start keeps a weight from fading, as README.md says" {
-  (start_weight, stuck_cost, free_cost) = each((100, 4290, 3890), (10_000, 4080, 3930))
-  stuck = search_with_restarts(start_weight, reports_each_step: true)
-  expect stuck.penalties[0].weight == start_weight and stuck.best?.cost == stuck_cost
-
-  free = search_with_restarts(start_weight, reports_each_step: false)
-  expect free.penalties[0].weight < 100 and free.best?.cost == free_cost
+test "restarts from a broken plan do as well whether or not their steps are reported" {
+  (start_weight, best_cost) = each((100, 3890), (10_000, 3930))
+  tuner = search_with_restarts(start_weight, reports_each_step: each(true, false))
+  expect tuner.penalties[0].weight < 100 and tuner.best?.cost == best_cost
 }
