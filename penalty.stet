@@ -90,16 +90,22 @@ pub spec fn Penalty.persists_at_dead_ends(self) -> Bool {
   @dead_ends.is_below(@constraint.target_percent)
 }
 
+// The reports whose rate decides whether the weight fades, and how far.
+spec fn Penalty.judged_for_fading(self) -> Tally {
+  if @dead_ends.total == 0 { @round } else { @dead_ends }
+}
+
 // The weight that README.md's three rules give when the round ends. It shares no arithmetic with
 // `next_weight`, so that one slip can't change both.
 pub spec fn Penalty.weight_by_the_rules(self) -> Int {
   target = @constraint.target_percent
   step = @constraint.step_percent
+  judged = @judged_for_fading()
   if @persists_at_dead_ends() {
     raised = (@weight * (10_000 + step * @dead_ends.distance_from(target))).ceil_div(10_000)
     min(raised, @constraint.max_weight)
-  } else if @round.is_above(target) {
-    faded = (@weight * 10_000).floor_div(10_000 + step * @round.distance_from(target))
+  } else if judged.is_above(target) {
+    faded = (@weight * 10_000).floor_div(10_000 + step * judged.distance_from(target))
     max(faded, @constraint.min_weight)
   } else {
     @weight
@@ -112,7 +118,7 @@ pub spec fn Penalty.has_adapted(self, before: Penalty) -> Bool {
   limits = before.constraint
   moved_rightly = if before.persists_at_dead_ends() {
     @weight >= min(before.weight + 1, limits.max_weight)
-  } else if before.round.is_above(limits.target_percent) {
+  } else if before.judged_for_fading().is_above(limits.target_percent) {
     @weight <= max(before.weight - 1, limits.min_weight)
   } else {
     @weight == before.weight

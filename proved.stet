@@ -83,6 +83,51 @@ pub fn play_round(edit tuner: Tuner<Int>, visits: [Visit], watched: Size) {
   _ = tuner.end_round()
 }
 
+// In a round with a dead end, the other reports affect the weights only by whether one of them was
+// valid. So a twin that's told of just the dead ends, and of one valid candidate if the round had
+// any, ends the round with the same weights.
+pub fn play_twin_rounds(edit tuner: Tuner<Int>, edit twin: Tuner<Int>, visits: [Visit]) {
+  proved require identical(tuner, twin)
+
+  claim tuner.penalties.size == twin.penalties.size
+  claim if any visit in visits { visit.is_counted_dead_end(old tuner) } {
+    every i, each in tuner.penalties { each.weight == twin.penalties[i].weight }
+  }
+
+  spec start = tuner
+  var had_valid = false
+  for at, visit in visits {
+    invariant tuner.penalties.size == start.penalties.size
+    invariant twin.penalties.size == start.penalties.size
+    invariant every i, each in tuner.penalties {
+      each.constraint == twin.penalties[i].constraint
+        and each.dead_ends == twin.penalties[i].dead_ends
+        and each.weight == start.penalties[i].weight
+        and each.weight == twin.penalties[i].weight
+    }
+
+    invariant (every each in tuner.penalties { each.dead_ends.total > 0 })
+      or every i in 0..at { not visits[i].is_counted_dead_end(start) }
+
+    if visit.is_dead_end {
+      _ = twin.report(visit.candidate, visit.cost, visit.violations, true) catch _ {}
+    }
+
+    _ = tuner.report(visit.candidate, visit.cost, visit.violations, visit.is_dead_end) catch _ {
+      continue
+    }
+
+    if visit.violations.all(violation => violation == 0) { had_valid = true }
+  }
+
+  if had_valid {
+    _ = twin.report(0, 0, List.filled(twin.penalties.size, 0), false) catch _ {}
+  }
+
+  _ = tuner.end_round()
+  _ = twin.end_round()
+}
+
 // After any search, the best is a valid candidate that was reported, and no valid one was cheaper.
 pub fn play_search(constraints: [Constraint], steps: [Step]) -> Tuner<Int> {
   claim knows_best_of(result, steps, constraints.size)
@@ -104,6 +149,10 @@ pub fn play_search(constraints: [Constraint], steps: [Step]) -> Tuner<Int> {
 
 spec fn Visit.is_valid(self, constraint_count: Int) -> Bool {
   @violations.size == constraint_count and breaks_nothing(@violations)
+}
+
+spec fn Visit.is_counted_dead_end(self, tuner: Tuner<Int>) -> Bool {
+  @is_dead_end and tuner.can_score(@cost, @violations)
 }
 
 spec fn knows_best_of(tuner: Tuner<Int>, steps: [Step], constraint_count: Int) -> Bool {

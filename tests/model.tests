@@ -33,8 +33,9 @@ fn model_weight(weight: Int, constraint: Constraint, index: Int, round: [Visit])
   dead_ends = round.filter(visit => visit.is_dead_end)
   satisfied_at_dead_ends = dead_ends.count(visit => visit.violations[index] == 0)
   shortfall = points_short(satisfied_at_dead_ends, dead_ends.size, constraint.target_percent)
-  broken = round.count(visit => visit.violations[index] > 0)
-  surplus = points_short(broken, round.size, 100 - constraint.target_percent)
+  judged = round.filter(visit => visit.is_dead_end or dead_ends.is_empty())
+  broken = judged.count(visit => visit.violations[index] > 0)
+  surplus = points_short(broken, judged.size, 100 - constraint.target_percent)
 
   step = Int(constraint.step_percent)
   var next = weight
