@@ -59,15 +59,15 @@ Each `Constraint` has its own settings.
 
 When a round ends, the first of these that applies decides each weight:
 1. If the round's dead ends satisfied the constraint less often than its target, the weight is multiplied by `1 + step × distance`, and rounded up.
-2. If all of the round's reports together satisfied it more often than its target, the weight is divided by `1 + step × distance`, and rounded down.
+2. If they satisfied it more often than its target, the weight is divided by `1 + step × distance`, and rounded down. A round with no dead end goes by the rate over all of its reports.
 3. Otherwise it stays as it is.
 
 The distance is between that rate and the target, rounded up to a whole percent. So with the defaults, a round's only dead end takes a weight of 100 to 120 if it breaks the constraint, and a round that always satisfies it takes 100 to 83.
 
 - **Only dead ends raise a weight.** In a local search, those are the local minima. If you run many short searches, report each one's result as a dead end, and end the round after a batch of them. If your search never gets stuck, as in annealing, report every so many candidates as one.
-- **If each short search starts from a broken candidate, report only its result.** The steps on the way count toward rule 2, so they can keep a weight from ever fading, even when every result satisfies the constraint. On the demo's problem, reporting them left the best at 4,290, and leaving them out gave 3,890.
+- **You can report every step,** even from a broken start. In a round with a dead end, the other reports don't count toward either rate.
 - **A weight moves by at least 1,** which is a large step for a small weight. With one dead end in each round, a target of 20% gave 34% where a weight of 10 was enough to satisfy the constraint half of the time, and 21% where that took 1,000. Counting costs in a smaller unit makes the weights larger.
-- **If the rate matters, have many dead ends in each round.** More ordinary reports don't help: with one dead end among a round's 20 reports, a target of 50% gave 69%, and 20% gave 43%. A large step misses too: at a `step_percent` of 1,000, 20% gave 33%. Twenty dead ends in each round brought a target of 20% to within 3 points in both cases, and with small weights too.
+- **If the rate matters, keep the step small or have many dead ends in each round.** At a `step_percent` of 1,000, a target of 20% gave 33%. Twenty dead ends in each round brought it to within 3 points, and did so with small weights too.
 
 ## With many constraints
 **With the default settings, a search that has many constraints may never reach a valid candidate.** The target is for each constraint alone, and a valid candidate has to satisfy them all at once. At 50%, the weights can fade until nearly every dead end breaks one constraint or another. The default is only tested to work with one constraint and with three.
@@ -77,7 +77,7 @@ These two local searches have one dead end in each round, and both problems have
 | `target_percent` | 150 jobs in 30 workshops, for 500 rounds | 60 exams with 340 clash constraints, for 1,500 rounds |
 |-|-|-|
 | 50, the default | No valid plan | No valid timetable |
-| 99 | 54 rounds ended valid, and the best cost 19,885 | 32 rounds ended valid, and the best cost 13,137 |
+| 99 | 58 rounds ended valid, and the best cost 19,282 | 56 rounds ended valid, and the best cost 13,000 |
 | 100 | 495 rounds ended valid, and the best cost 20,488 | 1,484 rounds ended valid, and the best cost 13,324 |
 
 So if `best` stays none, raise `target_percent` to 99 or 100. Even 95 found no timetable. At 100 no weight ever fades, so nothing pulls the search back across the edge: it stays at its first valid dead end unless you move it yourself. No target is sure to find a valid candidate.
@@ -92,6 +92,7 @@ So if `best` stays none, raise `target_percent` to 99 or 100. Even 95 found no t
 - Only `end_round` changes a weight, and no call changes a constraint's settings.
 - A constraint that was satisfied throughout a round never gains weight.
 - When a round ends, each weight becomes exactly what the three rules give, or stops at its bound. It's never multiplied or divided by more than `1 + step`, apart from rounding. The changes that are returned are exactly those that were made.
+- In a round with a dead end, the other reports affect the weights only by whether one of them was valid.
 - After any search, the best is a valid candidate that was reported, and no valid one was cheaper. Only a cheaper valid candidate replaces it.
 - No call of a `Tuner` panics, overflows or indexes out of range, short of 2^63 reports.
 

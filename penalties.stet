@@ -154,8 +154,9 @@ fn Tuner.is_cheaper_than_best(self, cost: Int) -> Bool {
 }
 
 // Adapts the weights to this round's reports, starts a new round, and returns the weights that
-// moved. A constraint gains weight if the dead ends satisfied it less often than its target. Any
-// other loses weight if the round as a whole satisfied it more often than its target.
+// moved. A constraint gains weight if the dead ends satisfied it less often than its target, and
+// loses weight if they satisfied it more often. In a round with no dead end, it loses weight if the
+// round as a whole satisfied it more often than its target.
 //
 // Scores from before a change can't be compared with later ones, so score any that you kept again.
 pub fn Tuner.end_round(edit self) -> List<Change> {

@@ -134,6 +134,8 @@ test "any other fades while it's satisfied more often than its target" {
   expect weight_after(Constraint {}, "s") == 83
   expect weight_after(Constraint {}, "sssb") == 90
   expect weight_after(Constraint {}, "SSSB") == 90
+  expect weight_after(Constraint {}, "bbbS") == 83
+  expect weight_after(Constraint {}, each("bbbbSSSB", "SSSBssss")) == 90
   expect weight_after(Constraint { target_percent: 90 }, "S") == 96
 }
 
@@ -159,7 +161,7 @@ test "ordinary reports make a weight fade only in a round with no dead end" {
 }
 
 test "otherwise a weight stays as it is" {
-  expect weight_after(Constraint {}, each("", "sb", "SB", "bbb", "bbbS")) == 100
+  expect weight_after(Constraint {}, each("", "sb", "SB", "bbb", "sssSB")) == 100
   expect weight_after(Constraint { target_percent: 100 }, "sS") == 100
 }
 

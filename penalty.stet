@@ -68,7 +68,9 @@ fn Penalty.next_weight(self) -> Weight {
     return Int(min(raised, i128(@constraint.max_weight)))
   }
 
-  surplus = @round.points_above(@constraint.target_percent)
+  // The steps on the way to a dead end say more about where the search began than about the weight.
+  rate = if @dead_ends.total > 0 { @dead_ends } else { @round }
+  surplus = rate.points_above(@constraint.target_percent)
   if surplus > 0 {
     faded = @weight * factor_of_one / @factor(surplus)
     return Int(max(faded, i128(@constraint.min_weight)))

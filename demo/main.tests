@@ -13,7 +13,7 @@ test "the demo prints what each search found" {
       adaptive: cost 3900, with workshops [0, 0, 1, 0, 0, 1, 2, 1, 1, 2, 2, 2]
     Starting at weight 10000
       fixed:    cost 4370, with workshops [2, 0, 0, 1, 0, 0, 2, 0, 1, 1, 2, 0]
-      adaptive: cost 3900, with workshops [0, 0, 1, 0, 0, 1, 2, 1, 1, 2, 2, 2]
+      adaptive: cost 3890, with workshops [0, 2, 1, 2, 0, 1, 0, 1, 1, 2, 0, 2]
 
     """
 }

@@ -42,8 +42,8 @@ test "small weights overshoot a low target, by as much as README.md says" {
   expect settled_percent(constraint, fair_weight: 1000, round_size: 1) == 21
 }
 
-test "one dead end among many reports overshoots the target, by as much as README.md says" {
-  (target_percent, percent) = each((20, 43), (50, 69))
+test "the rate settles near its target with one dead end among many reports" {
+  (target_percent, percent) = each((20, 22), (50, 49))
   constraint = Constraint { target_percent }
   expect settled_percent(constraint, 1000, round_size: 20, dead_end_every: 20) == percent
 }

@@ -73,7 +73,7 @@ test "150 jobs in 30 workshops need a higher target than the default" {
   set_time_limit(120s)
   expect share_jobs(Constraint {}, rounds: 500) == Found { valid_rounds: 0, best_cost: none }
   expect share_jobs(Constraint { target_percent: 99 }, rounds: 500)
-    == Found { valid_rounds: 54, best_cost: 19_885 }
+    == Found { valid_rounds: 58, best_cost: 19_282 }
   expect share_jobs(Constraint { target_percent: 100 }, rounds: 500)
     == Found { valid_rounds: 495, best_cost: 20_488 }
 }
@@ -150,7 +150,7 @@ test "60 exams with 340 clashes need a higher target than the default" {
   expect timetable_exams(Constraint {}, rounds: 1500) == nothing
   expect timetable_exams(Constraint { target_percent: 95 }, rounds: 1500) == nothing
   expect timetable_exams(Constraint { target_percent: 99 }, rounds: 1500)
-    == Found { valid_rounds: 32, best_cost: 13_137 }
+    == Found { valid_rounds: 56, best_cost: 13_000 }
   expect timetable_exams(Constraint { target_percent: 100 }, rounds: 1500)
     == Found { valid_rounds: 1484, best_cost: 13_324 }
 }
