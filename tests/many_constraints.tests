@@ -69,9 +69,13 @@ fn best_job_move(tuner: Tuner<List<Int>>, jobs: [Job], plan: [Int], excess: [Int
   best
 }
 
-test "150 jobs in 30 workshops need a higher target than the default" {
+test "the default settings find a valid plan for 150 jobs in 30 workshops" {
   set_time_limit(120s)
-  expect share_jobs(Constraint {}, rounds: 500) == Found { valid_rounds: 0, best_cost: none }
+  expect share_jobs(Constraint {}, rounds: 500) == Found { valid_rounds: 10, best_cost: 18_711 }
+}
+
+test "a higher target ends more rounds at a valid plan" {
+  set_time_limit(120s)
   expect share_jobs(Constraint { target_percent: 99 }, rounds: 500)
     == Found { valid_rounds: 58, best_cost: 19_282 }
   expect share_jobs(Constraint { target_percent: 100 }, rounds: 500)
@@ -144,10 +148,15 @@ fn best_exam_move(
   best
 }
 
-test "60 exams with 340 clashes need a higher target than the default" {
+test "the default settings find a valid timetable for 60 exams with 340 clashes" {
+  set_time_limit(120s)
+  expect timetable_exams(Constraint {}, rounds: 1500)
+    == Found { valid_rounds: 13, best_cost: 12_924 }
+}
+
+test "a higher target ends more rounds at a valid timetable" {
   set_time_limit(120s)
   nothing = Found { valid_rounds: 0, best_cost: none }
-  expect timetable_exams(Constraint {}, rounds: 1500) == nothing
   expect timetable_exams(Constraint { target_percent: 95 }, rounds: 1500) == nothing
   expect timetable_exams(Constraint { target_percent: 99 }, rounds: 1500)
     == Found { valid_rounds: 56, best_cost: 13_000 }
