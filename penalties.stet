@@ -15,6 +15,12 @@ pub type Tally = tally.Tally
 pub type TargetPercent = penalty.TargetPercent
 pub type Weight = penalty.Weight
 
+// How many dry rounds in a row it takes to stop the weights from fading.
+pub type Patience = Int where it >= 1
+
+// What a round's reports come to. It's dry if it had some, and none of them was valid.
+pub type RoundKind = empty | dry | had_valid
+
 // Why a candidate couldn't be scored. A constraint is named by its position.
 pub type Problem =
   | wrong_count(expected: Int, given: Int)
@@ -48,9 +54,20 @@ pub type Tuner<Candidate: Owned + Copy> {
   pub readonly penalties: List<Penalty>,
   // The cheapest valid candidate that has been reported, or the earliest of those that tie.
   pub readonly best: Best<Candidate>? = none,
+  pub readonly patience: Patience,
+  // How many dry rounds in a row have ended. A round with no reports leaves this alone.
+  pub readonly dry_rounds: Int = 0,
+  // This isn't private, since callers could then no longer compare tuners with `==`.
+  pub readonly round_so_far: RoundKind = :empty,
 }
+  // Each dry round took a report that broke a constraint, so the count can't overflow.
+  claim @dry_rounds >= 0 and if @round_so_far is :dry { not @penalties.is_empty() }
+  claim every each in @penalties {
+    @dry_rounds + (if @round_so_far is :dry { 1 } else { 0 }) <= each.overall.total
+  }
   claim every pub method except [report] { identical(@best, old @best) }
   // The settings stay as they were given, and weights change only when a round ends.
+  claim every pub method { @patience == old @patience }
   claim every pub method {
     @penalties.size == old @penalties.size
       and every i, after in @penalties { after.constraint == (old @penalties[i]).constraint }
@@ -59,10 +76,12 @@ pub type Tuner<Candidate: Owned + Copy> {
     @penalties.size == old @penalties.size
       and every i, after in @penalties { after.weight == (old @penalties[i]).weight }
   }
+  claim every pub method except [end_round] { @dry_rounds == old @dry_rounds }
 
-pub fn Tuner.new(constraints: [Constraint]) -> Tuner<Candidate> {
+pub fn Tuner.new(constraints: [Constraint], patience: Patience = 5) -> Tuner<Candidate> {
   claim never panics
   claim result.best is none and result.penalties.size == constraints.size
+  claim result.patience == patience and result.dry_rounds == 0 and result.round_so_far is :empty
   claim every i, constraint in constraints {
     result.penalties[i].constraint == constraint
       and result.penalties[i].weight == constraint.start_weight
@@ -72,7 +91,7 @@ pub fn Tuner.new(constraints: [Constraint]) -> Tuner<Candidate> {
     each.round.total == 0 and each.dead_ends.total == 0 and each.overall.total == 0
   }
 
-  Tuner { penalties: constraints.map(constraint => Penalty.new(constraint)) }
+  Tuner { penalties: constraints.map(constraint => Penalty.new(constraint)), patience }
 }
 
 // Returns the cost plus each violation times its weight. Lower is better. There has to be one
@@ -139,11 +158,22 @@ pub fn Tuner.report(
     }
   }
 
+  claim if succeeds {
+    if breaks_nothing(violations) or old @round_so_far == :had_valid {
+      @round_so_far is :had_valid
+    } else {
+      @round_so_far is :dry
+    }
+  }
+
   // Scoring comes first, so that a report that's refused changes nothing.
   score = @score(cost, violations)
   for i, violation in violations { @penalties[i].record(violation == 0, is_dead_end) }
 
-  is_new_best = violations.all(violation => violation == 0) and @is_cheaper_than_best(cost)
+  is_valid = violations.all(violation => violation == 0)
+  @round_so_far = if is_valid or @round_so_far is :had_valid { :had_valid } else { :dry }
+
+  is_new_best = is_valid and @is_cheaper_than_best(cost)
   if is_new_best { @best = Best { candidate, cost } }
   Outcome { score, is_new_best }
 }
@@ -164,6 +194,11 @@ pub fn Tuner.end_round(edit self) -> List<Change> {
   claim @penalties.size == old @penalties.size
   claim every i, after in @penalties { after.has_adapted(old @penalties[i]) }
 
+  claim @round_so_far is :empty
+  claim if old @round_so_far == :dry { @dry_rounds == old @dry_rounds + 1 }
+  claim if old @round_so_far == :had_valid { @dry_rounds == 0 }
+  claim if old @round_so_far == :empty { @dry_rounds == old @dry_rounds }
+
   // A constraint that was satisfied throughout the round never gains weight.
   claim every i, before in old @penalties {
     if before.round.satisfied == before.round.total { @penalties[i].weight <= before.weight }
@@ -179,6 +214,14 @@ pub fn Tuner.end_round(edit self) -> List<Change> {
   claim every i, before in old @penalties {
     @penalties[i].weight == before.weight or any change in result { change.constraint == i }
   }
+
+  match @round_so_far {
+    :empty => {}
+    :dry => @dry_rounds += 1
+    :had_valid => @dry_rounds = 0
+  }
+
+  @round_so_far = :empty
 
   var changes = List<Change>()
   for constraint in 0..@penalties.size {

@@ -29,3 +29,41 @@ test "from the fifth dry round in a row, weights only rise, until a report is va
   _ = end_stuck(edit tuner)
   expect weights(tuner) == [432, 32]
 }
+
+test "any valid report puts the count back to 0, when its round ends" {
+  var tuner = Tuner<Text>.new([Constraint {}, Constraint {}])
+  _ = tuner.report("best", 1, [0, 0], is_dead_end: true)
+  _ = tuner.end_round()
+  for _ in 0..2 { _ = end_stuck(edit tuner) }
+
+  _ = tuner.report("broken", 0, [0, 1], is_dead_end: false)
+  _ = tuner.report("valid", each(0, 2), [0, 0], is_dead_end: each(false, true))
+  expect tuner.dry_rounds == 2
+  _ = end_stuck(edit tuner)
+  expect tuner.dry_rounds == 0
+}
+
+test "a round is dry even if each constraint was satisfied by one report or another" {
+  var tuner = Tuner<Text>.new([Constraint {}, Constraint {}])
+  _ = tuner.report("breaks B", 0, [0, 1], is_dead_end: false)
+  _ = end_stuck(edit tuner)
+  expect tuner.dry_rounds == 1
+}
+
+test "with no constraints, no round is dry" {
+  var tuner = Tuner<Text>.new([], patience: 1)
+  _ = tuner.report("valid", 0, [], is_dead_end: true)
+  for _ in 0..2 {
+    expect tuner.end_round().is_empty() and tuner.dry_rounds == 0
+  }
+}
+
+// A private field would stop a user's program that compares tuners from compiling.
+test "a refused report counts for nothing, as a user sees by comparing tuners" {
+  var tuner = Tuner<Text>.new([Constraint {}, Constraint {}])
+  _ = end_stuck(edit tuner)
+  before = tuner
+  expect tuner.report("refused", 0, each([0, -1], [1, Int.max_value()]), true) fails _
+  expect tuner == before
+  expect tuner.end_round().is_empty() and tuner.dry_rounds == 1
+}

@@ -1,4 +1,4 @@
-// Checks a constraint's settings against the table in README.md, as a user sees them.
+// Checks the settings against README.md, as a user sees them.
 
 import penalties { Constraint, StepPercent, TargetPercent, Tuner, Weight }
 import sim
@@ -12,10 +12,19 @@ test "the defaults are the documented ones" {
     target_percent: 50,
     step_percent: 40,
   }
+
+  expect Tuner<Int>.new([]).patience == 5
 }
 
 // Whether a search can start with these settings. Any that are out of range panic.
-fn accepts(low: Int, start: Int, high: Int, target: Int = 50, step: Int = 40) -> Bool {
+fn accepts(
+  low: Int,
+  start: Int,
+  high: Int,
+  target: Int = 50,
+  step: Int = 40,
+  patience: Int = 5,
+) -> Bool {
   sim.allow_panics(1)
   first_weight = tasks.isolated(() => {
     constraint = Constraint {
@@ -26,7 +35,7 @@ fn accepts(low: Int, start: Int, high: Int, target: Int = 50, step: Int = 40) ->
       step_percent: StepPercent(step),
     }
 
-    Tuner<Int>.new([constraint]).penalties[0].weight
+    Tuner<Int>.new([constraint], patience).penalties[0].weight
   }) catch _ {
     return false
   }
@@ -50,4 +59,9 @@ test "a target is accepted just when it's from 1 to 100" {
 test "a step is accepted just when it's positive and fits in 32 bits" {
   expect accepts(1, 1, 1, step: each(1, 100, 1001, 4_294_967_295))
   expect not accepts(1, 1, 1, step: each(-1, 0, 4_294_967_296))
+}
+
+test "a patience is accepted just when it's positive" {
+  patience = each(Int.min_value(), -1, 0, 1, 2, Int.max_value())
+  expect accepts(1, 1, 1, patience: patience) == (patience >= 1)
 }
