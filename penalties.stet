@@ -77,6 +77,13 @@ pub type Tuner<Candidate: Owned + Copy> {
       and every i, after in @penalties { after.weight == (old @penalties[i]).weight }
   }
   claim every pub method except [end_round] { @dry_rounds == old @dry_rounds }
+  // A search that has run out of patience never finds it cheaper to break a constraint.
+  claim every pub method {
+    @penalties.size == old @penalties.size
+      and if @dry_rounds >= @patience {
+        every i, after in @penalties { after.weight >= (old @penalties[i]).weight }
+      }
+  }
 
 pub fn Tuner.new(constraints: [Constraint], patience: Patience = 5) -> Tuner<Candidate> {
   claim never panics
@@ -192,7 +199,13 @@ fn Tuner.is_cheaper_than_best(self, cost: Int) -> Bool {
 pub fn Tuner.end_round(edit self) -> List<Change> {
   claim never panics
   claim @penalties.size == old @penalties.size
-  claim every i, after in @penalties { after.has_adapted(old @penalties[i]) }
+  claim every i, after in @penalties {
+    if @dry_rounds < @patience {
+      after.has_adapted(old @penalties[i])
+    } else {
+      after.has_adapted_without_fading(old @penalties[i])
+    }
+  }
 
   claim @round_so_far is :empty
   claim if old @round_so_far == :dry { @dry_rounds == old @dry_rounds + 1 }

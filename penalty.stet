@@ -97,8 +97,8 @@ spec fn Penalty.judged_for_fading(self) -> Tally {
   if @dead_ends.total == 0 { @round } else { @dead_ends }
 }
 
-// The weight that README.md's three rules give when the round ends. It shares no arithmetic with
-// `next_weight`, so that one slip can't change both.
+// The weight that README.md's three rules give when the round ends, if fading isn't held. It shares
+// no arithmetic with `next_weight`, so that one slip can't change both.
 pub spec fn Penalty.weight_by_the_rules(self) -> Int {
   target = @constraint.target_percent
   step = @constraint.step_percent
@@ -126,9 +126,16 @@ pub spec fn Penalty.has_adapted(self, before: Penalty) -> Bool {
     @weight == before.weight
   }
 
-  moved_rightly
-    and @weight == before.weight_by_the_rules()
-    and @constraint == before.constraint
+  moved_rightly and @weight == before.weight_by_the_rules() and @starts_round_after(before)
+}
+
+// The same while fading is held, when a weight rises as usual and otherwise stays as it is.
+pub spec fn Penalty.has_adapted_without_fading(self, before: Penalty) -> Bool {
+  @weight == max(before.weight, before.weight_by_the_rules()) and @starts_round_after(before)
+}
+
+spec fn Penalty.starts_round_after(self, before: Penalty) -> Bool {
+  @constraint == before.constraint
     and @overall == before.overall
     and @round.total == 0
     and @dead_ends.total == 0

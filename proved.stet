@@ -81,7 +81,7 @@ pub fn play_round(edit tuner: Tuner<Int>, visits: [Visit], watched: Size) {
     invariant tuner.penalties[watched].constraint == before.constraint
     invariant tuner.penalties[watched].weight == before.weight
     invariant tuner.penalties.size == (old tuner).penalties.size
-    invariant tuner.penalties[watched].round.total > 0
+    invariant (tuner.penalties[watched].round.total > 0 and tuner.round_so_far is :had_valid)
       or every i in 0..at { not visits[i].is_valid(tuner.penalties.size) }
 
     _ = tuner.report(visit.candidate, visit.cost, visit.violations, visit.is_dead_end) catch _ {
@@ -115,6 +115,11 @@ pub fn play_twin_rounds(edit tuner: Tuner<Int>, edit twin: Tuner<Int>, visits: [
         and each.weight == twin.penalties[i].weight
     }
 
+    invariant tuner.patience == twin.patience and tuner.dry_rounds == twin.dry_rounds
+    invariant (tuner.round_so_far is :had_valid) == (had_valid or twin.round_so_far is :had_valid)
+    invariant (tuner.round_so_far is not :empty and twin.round_so_far is not :empty)
+      or every i in 0..at { not visits[i].is_counted_dead_end(start) }
+
     invariant (every each in tuner.penalties { each.dead_ends.total > 0 })
       or every i in 0..at { not visits[i].is_counted_dead_end(start) }
 
@@ -135,6 +140,30 @@ pub fn play_twin_rounds(edit tuner: Tuner<Int>, edit twin: Tuner<Int>, visits: [
 
   _ = tuner.end_round()
   _ = twin.end_round()
+}
+
+// Once the dry rounds in a row reach the patience, no weight falls until a valid candidate is
+// reported, however the search goes on.
+pub fn play_dry_spell(edit tuner: Tuner<Int>, steps: [Step]) {
+  proved require tuner.dry_rounds >= tuner.patience and tuner.round_so_far is not :had_valid
+  proved require every step in steps {
+    not (step is :visit(visit) and visit.is_valid(tuner.penalties.size))
+  }
+
+  claim tuner.dry_rounds >= tuner.patience and tuner.round_so_far is not :had_valid
+  claim tuner.penalties.size == (old tuner).penalties.size
+    and every i, after in tuner.penalties { after.weight >= (old tuner).penalties[i].weight }
+
+  for step in steps {
+    match step {
+      :visit(visit) => {
+        _ = tuner.report(visit.candidate, visit.cost, visit.violations, visit.is_dead_end) catch _ {
+          continue
+        }
+      }
+      :end_round => _ = tuner.end_round()
+    }
+  }
 }
 
 // After any search, the best is a valid candidate that was reported, and no valid one was cheaper.

@@ -8,10 +8,11 @@ type Cost = Int where -3 <= it <= 3
 type Violation = Int where 0 <= it <= 2
 type SmallWeight = Int where 1 <= it <= 500
 type SmallStep = Int where 1 <= it <= 300
+type SmallPatience = Int where 1 <= it <= 3
 
 data Settings { weights: [SmallWeight; 3], target_percent: TargetPercent, step_percent: SmallStep }
 data Visit { cost: Cost, violations: [Violation; 2], is_dead_end: Bool }
-type Step = visit(Visit) | end_round
+type Step = visit(Visit) | refused(Visit) | end_round
 
 fn Settings.constraint(self) -> Constraint {
   weights = @weights.sorted()
@@ -27,6 +28,12 @@ fn Settings.constraint(self) -> Constraint {
 // Counts the whole percentage points, rounded up, by which `part` of `whole` is short of `percent`.
 fn points_short(part: Int, whole: Int, percent: Int) -> Int {
   List.filled_by(percent, point => point).count(point => part * 100 < (point + 1) * whole)
+}
+
+// Counts the rounds that had any reports, since the last one that had a valid report.
+fn dry_rounds_in_a_row(rounds: [List<Visit>]) -> Int {
+  last_valid = rounds.find_last_where(round => round.any(visit => visit.violations == [0, 0]))
+  rounds[(last_valid else -1) + 1..].count(round => not round.is_empty())
 }
 
 fn model_weight(weight: Int, constraint: Constraint, index: Int, round: [Visit]) -> Int {
@@ -54,12 +61,13 @@ fn model_weight(weight: Int, constraint: Constraint, index: Int, round: [Visit])
 
 test "the tuner agrees with a model that keeps every report" (
   settings: [Settings; 2],
+  patience: SmallPatience,
   steps: List<Step>,
 ) {
   constraints = settings.map(each => each.constraint())
-  var tuner = Tuner<Int>.new(constraints)
+  var tuner = Tuner<Int>.new(constraints, patience)
   var weights: List<Int> = constraints.map(constraint => Int(constraint.start_weight))
-  var visits = List<Visit>(), round_start = 0
+  var visits = List<Visit>(), round_start = 0, rounds = List<List<Visit>>()
 
   for step in steps {
     match step {
@@ -71,11 +79,18 @@ test "the tuner agrees with a model that keeps every report" (
         expect outcome.is_new_best == (tuner.best?.candidate == visits.size)
         visits.push(visit)
       }
+      :refused(visit) => {
+        violations = [Int(visit.violations[0])]
+        expect tuner.report(-1, visit.cost, violations, visit.is_dead_end) fails :wrong_count(2, 1)
+      }
       :end_round => {
+        rounds.push(copy visits[round_start..])
+        is_held = dry_rounds_in_a_row(rounds) >= patience
         var changes = List<Change>()
         for index, constraint in constraints {
           before = weights[index]
-          after = model_weight(before, constraint, index, visits[round_start..])
+          moved = model_weight(before, constraint, index, visits[round_start..])
+          after = if is_held and moved < before { before } else { moved }
           if after != before { changes.push(Change { constraint: index, before, after }) }
           weights[index] = after
         }
@@ -85,6 +100,7 @@ test "the tuner agrees with a model that keeps every report" (
       }
     }
 
+    expect tuner.dry_rounds == dry_rounds_in_a_row(rounds)
     for index, penalty in tuner.penalties {
       expect penalty.weight == weights[index] and penalty.overall.total == visits.size
       expect penalty.overall.satisfied == visits.count(visit => visit.violations[index] == 0)
