@@ -1,5 +1,5 @@
 # penalties
-Penalty weights that adapt during your own search. Timetabling, routing and layout searches often allow broken constraints at a price, and those prices are hard to choose by hand. Tell a `Tuner` what each candidate costs and how far it breaks each constraint. It raises the weights of the constraints that persist at dead ends, and lets the others fade, so that the search keeps crossing the edge of feasibility. It also remembers the best valid candidate. With dozens of constraints, the default settings may never reach a valid one, so read [With many constraints](#with-many-constraints).
+Penalty weights that adapt during your own search. Timetabling, routing and layout searches often allow broken constraints at a price, and those prices are hard to choose by hand. Tell a `Tuner` what each candidate costs and how far it breaks each constraint. It raises the weights of the constraints that persist at dead ends, and lets the others fade, so that the search keeps crossing the edge of feasibility. It also remembers the best valid candidate.
 
 Add it to a Stet project with `stet add PATH_TO_THIS_FOLDER local/penalties`. This program then buys as few crates as it can, when each costs 500 and holds 6, and 40 bottles have to fit:
 
@@ -38,11 +38,13 @@ It prints `7 crates cost 3500`. demo/main.stet is a larger search, which compare
 ## The calls
 | Call | What it does |
 |-|-|
-| `Tuner<Candidate>.new(constraints)` | Starts a search. `Candidate` is your own type, and a constraint is named by its position in the list. |
+| `Tuner<Candidate>.new(constraints, patience = 5)` | Starts a search. `Candidate` is your own type, and a constraint is named by its position in the list. |
 | `score(cost, violations)` | Returns the cost plus each violation times its weight. Lower is better. |
 | `report(candidate, cost, violations, is_dead_end)` | Counts a candidate that the search visited, and copies it if it's the best so far. Returns its `score` and `is_new_best`. |
 | `end_round()` | Adapts the weights, and returns a `Change { constraint, before, after }` for each that moved. Score any candidates that you kept again after it. |
 | `best` | The cheapest valid `candidate` that was reported and its `cost`, or none. |
+| `patience`, `dry_rounds` | The search's [patience](#patience), and how many rounds in a row have ended with nothing valid. |
+| `round_so_far` | Whether this round is still `:empty`, is `:dry` so far, or `:had_valid`. |
 | `penalties[i]` | A constraint's `weight`, and how often it was satisfied in this `round`, at this round's `dead_ends` and `overall`, as in `penalties[i].overall.percent()`. |
 
 Costs and violations are Ints, so count in cents, seconds or grams. A cost may be negative. `score` and `report` fail with a `Problem` if there isn't one violation for each constraint, if one is negative, or if the score doesn't fit in an Int. Each call takes time in proportion to the number of constraints, apart from copying a new best.
@@ -59,7 +61,7 @@ Each `Constraint` has its own settings.
 
 When a round ends, the first of these that applies decides each weight:
 1. If the round's dead ends satisfied the constraint less often than its target, the weight is multiplied by `1 + step × distance`, and rounded up.
-2. If they satisfied it more often than its target, the weight is divided by `1 + step × distance`, and rounded down. A round with no dead end goes by the rate over all of its reports.
+2. If they satisfied it more often than its target, and the search's [patience](#patience) hasn't run out, the weight is divided by `1 + step × distance`, and rounded down. A round with no dead end goes by the rate over all of its reports.
 3. Otherwise it stays as it is.
 
 The distance is between that rate and the target, rounded up to a whole percent. So with the defaults, a round's only dead end takes a weight of 100 to 120 if it breaks the constraint, and a round that always satisfies it takes 100 to 83.
@@ -69,38 +71,41 @@ The distance is between that rate and the target, rounded up to a whole percent.
 - **A weight moves by at least 1,** which is a large step for a small weight. With one dead end in each round, a target of 20% gave 34% where a weight of 10 was enough to satisfy the constraint half of the time, and 21% where that took 1,000. Counting costs in a smaller unit makes the weights larger.
 - **If the rate matters, keep the step small or have many dead ends in each round.** At a `step_percent` of 1,000, a target of 20% gave 33%. Twenty dead ends in each round brought it to within 3 points, and did so with small weights too.
 
-## With many constraints
-**With the default settings, a search that has many constraints may never reach a valid candidate.** The target is for each constraint alone, and a valid candidate has to satisfy them all at once. At 50%, the weights can fade until nearly every dead end breaks one constraint or another. The default is only tested to work with one constraint and with three.
+## Patience
+The target is for each constraint alone, and a valid candidate has to satisfy them all at once. The patience looks after that, by holding the fading while the search finds nothing valid. It's a whole number from 1 up, and 5 unless you give one, as in `Tuner<Int>.new(constraints, patience: 20)`.
 
-These two local searches have one dead end in each round, and both problems have valid solutions. They're in tests/many_constraints.tests.
+A round is *dry* if it had reports and none of them was valid. Any valid report counts, whether or not it's a dead end or a new best. When a round ends, `dry_rounds` goes up by 1 if it was dry, goes back to 0 if it had a valid report, and stays as it is if it had no reports. If the count has then reached the patience, no weight fades. Weights still rise as usual. To give up on a hopeless search, stop when `dry_rounds` is larger than you care to wait for.
+
+These two local searches have many constraints, one dead end in each round and the default patience. They're in tests/many_constraints.tests.
 
 | `target_percent` | 150 jobs in 30 workshops, for 500 rounds | 60 exams with 340 clash constraints, for 1,500 rounds |
 |-|-|-|
-| 50, the default | No valid plan | No valid timetable |
-| 99 | 58 rounds ended valid, and the best cost 19,282 | 56 rounds ended valid, and the best cost 13,000 |
+| 50, the default | 10 rounds ended valid, and the best cost 18,711 | 13 rounds ended valid, and the best cost 12,924 |
+| 99 | 146 rounds ended valid, and the best cost 18,930 | 360 rounds ended valid, and the best cost 13,219 |
 | 100 | 495 rounds ended valid, and the best cost 20,488 | 1,484 rounds ended valid, and the best cost 13,324 |
 
-So if `best` stays none, raise `target_percent` to 99 or 100. Even 95 found no timetable. At 100 no weight ever fades, so nothing pulls the search back across the edge: it stays at its first valid dead end unless you move it yourself. No target is sure to find a valid candidate.
+At 100 no weight ever fades, so nothing pulls the search back across the edge: it stays at its first valid dead end unless you move it yourself.
 
 ## What's proved
 - Every weight is a positive whole number within its bounds.
-- Any settings in the ranges above can start a search, and a `Constraint` never holds any others.
+- Any settings in the ranges above can start a search, and a `Constraint` or a `Tuner` never holds any others.
 - A score is the cost plus each violation times its weight. A candidate that breaks nothing scores exactly its cost, and one that breaks something scores more.
 - A candidate is refused only for the three reasons above, and the `Problem` is one that it really has: the true counts, the first constraint with a negative violation, or a score that's too large.
 - A report that's refused changes nothing. Any other is counted once for each constraint, and changes no weight.
 - A tally's `percent()` is its share rounded down, or none if it's empty.
-- Only `end_round` changes a weight, and no call changes a constraint's settings.
+- Only `end_round` changes a weight, and no call changes a constraint's settings or the patience.
 - A constraint that was satisfied throughout a round never gains weight.
 - When a round ends, each weight becomes exactly what the three rules give, or stops at its bound. It's never multiplied or divided by more than `1 + step`, apart from rounding. The changes that are returned are exactly those that were made.
+- `dry_rounds` counts as [Patience](#patience) says, and changes only when a round ends. Once it reaches the patience, no weight falls until a valid candidate is reported.
 - In a round with a dead end, the other reports affect the weights only by whether one of them was valid.
 - After any search, the best is a valid candidate that was reported, and no valid one was cheaper. Only a cheaper valid candidate replaces it.
 - No call of a `Tuner` panics, overflows or indexes out of range, short of 2^63 reports.
 
 **Where the proofs stop.** They're checked for two types of candidate, Int and the demo's array, and the tuner never looks inside one. They take your reports on trust: "valid" means that every violation that you reported was 0, and a dead end is whatever you marked as one. They don't cover running out of memory, and they don't say that a search will find anything.
 
-**Checked at run time.** Building a `Constraint` with a setting that's out of range panics.
+**Checked at run time.** Building a `Constraint` with a setting that's out of range panics, and so does starting a search with a patience below 1.
 
 **Only tested:**
 - The defaults, the wording of each `Problem`, and the example above.
 - That calls take time in proportion to the number of constraints, by one round with half a million, and that only a new best is copied.
-- That the rate settles near its target, with one constraint and [enough dead ends](#how-a-weight-moves), and that the demo's search does well, with three. Neither is promised for every search, and [with many constraints](#with-many-constraints) the defaults can fail.
+- That the rate settles near its target, with one constraint, that the demo's search does well, with three, and that the [two larger searches](#patience) find valid candidates. None of those is promised for every search.

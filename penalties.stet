@@ -193,7 +193,8 @@ fn Tuner.is_cheaper_than_best(self, cost: Int) -> Bool {
 // Adapts the weights to this round's reports, starts a new round, and returns the weights that
 // moved. A constraint gains weight if the dead ends satisfied it less often than its target, and
 // loses weight if they satisfied it more often. In a round with no dead end, it loses weight if the
-// round as a whole satisfied it more often than its target.
+// round as a whole satisfied it more often than its target. No weight fades once the dry rounds in
+// a row, including this one, have reached the patience.
 //
 // Scores from before a change can't be compared with later ones, so score any that you kept again.
 pub fn Tuner.end_round(edit self) -> List<Change> {
@@ -235,11 +236,12 @@ pub fn Tuner.end_round(edit self) -> List<Change> {
   }
 
   @round_so_far = :empty
+  may_fade = @dry_rounds < @patience
 
   var changes = List<Change>()
   for constraint in 0..@penalties.size {
     before = @penalties[constraint].weight
-    @penalties[constraint].end_round()
+    @penalties[constraint].end_round(may_fade)
     after = @penalties[constraint].weight
     if after != before { changes.push(Change { constraint, before, after }) }
   }

@@ -134,7 +134,7 @@ test "any other fades while it's satisfied more often than its target" {
   expect weight_after(Constraint {}, "s") == 83
   expect weight_after(Constraint {}, "sssb") == 90
   expect weight_after(Constraint {}, "SSSB") == 90
-  expect weight_after(Constraint {}, "bbbS") == 83
+  expect weight_after(Constraint {}, each("bbbS", "Sb")) == 83
   expect weight_after(Constraint {}, each("bbbbSSSB", "SSSBssss")) == 90
   expect weight_after(Constraint { target_percent: 90 }, "S") == 96
 }

@@ -49,11 +49,11 @@ internal fn Penalty.record(edit self, is_satisfied: Bool, is_dead_end: Bool) {
   if is_dead_end { @dead_ends.add(is_satisfied) }
 }
 
-internal fn Penalty.end_round(edit self) {
-  claim @has_adapted(old self)
+internal fn Penalty.end_round(edit self, may_fade: Bool) {
+  claim if may_fade { @has_adapted(old self) } else { @has_adapted_without_fading(old self) }
   claim @is_within_a_step_of(old @weight)
 
-  @weight = @next_weight()
+  @weight = @next_weight(may_fade)
   @round = Tally {}
   @dead_ends = Tally {}
 }
@@ -61,7 +61,7 @@ internal fn Penalty.end_round(edit self) {
 // The move is in proportion to the distance from the target, so that rises and falls cancel out at
 // about the target rate even when each round has just one report. It's rounded away from the
 // present weight, or a small weight would never move.
-fn Penalty.next_weight(self) -> Weight {
+fn Penalty.next_weight(self, may_fade: Bool) -> Weight {
   shortfall = -@dead_ends.points_above(@constraint.target_percent)
   if shortfall > 0 {
     raised = (@weight * @factor(shortfall) + factor_of_one - 1) / factor_of_one
@@ -71,7 +71,7 @@ fn Penalty.next_weight(self) -> Weight {
   // The steps on the way to a dead end say more about where the search began than about the weight.
   rate = if @dead_ends.total > 0 { @dead_ends } else { @round }
   surplus = rate.points_above(@constraint.target_percent)
-  if surplus > 0 {
+  if may_fade and surplus > 0 {
     faded = @weight * factor_of_one / @factor(surplus)
     return Int(max(faded, i128(@constraint.min_weight)))
   }

@@ -1,6 +1,6 @@
-// Pins the limit that README.md gives. Each constraint is tuned toward its own target, so with many
-// of them a search may never satisfy them all at once. Both searches here end a round at each dead
-// end, and work out what a move gains from the weights, since scoring every move would be slow.
+// Pins the figures that README.md gives for searches that have to satisfy many constraints at once.
+// Both end a round at each dead end, and work out what a move gains from the weights, since scoring
+// every move would be slow.
 
 import penalties { Constraint, Tuner }
 import random
@@ -77,7 +77,7 @@ test "the default settings find a valid plan for 150 jobs in 30 workshops" {
 test "a higher target ends more rounds at a valid plan" {
   set_time_limit(120s)
   expect share_jobs(Constraint { target_percent: 99 }, rounds: 500)
-    == Found { valid_rounds: 58, best_cost: 19_282 }
+    == Found { valid_rounds: 146, best_cost: 18_930 }
   expect share_jobs(Constraint { target_percent: 100 }, rounds: 500)
     == Found { valid_rounds: 495, best_cost: 20_488 }
 }
@@ -156,10 +156,10 @@ test "the default settings find a valid timetable for 60 exams with 340 clashes"
 
 test "a higher target ends more rounds at a valid timetable" {
   set_time_limit(120s)
-  nothing = Found { valid_rounds: 0, best_cost: none }
-  expect timetable_exams(Constraint { target_percent: 95 }, rounds: 1500) == nothing
+  expect timetable_exams(Constraint { target_percent: 95 }, rounds: 1500)
+    == Found { valid_rounds: 98, best_cost: 12_981 }
   expect timetable_exams(Constraint { target_percent: 99 }, rounds: 1500)
-    == Found { valid_rounds: 56, best_cost: 13_000 }
+    == Found { valid_rounds: 360, best_cost: 13_219 }
   expect timetable_exams(Constraint { target_percent: 100 }, rounds: 1500)
     == Found { valid_rounds: 1484, best_cost: 13_324 }
 }

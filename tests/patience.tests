@@ -20,14 +20,45 @@ test "from the fifth dry round in a row, weights only rise, until a report is va
 
   expect end_stuck(edit tuner) == [Change { constraint: 0, before: 208, after: 250 }]
   expect end_stuck(edit tuner) == [Change { constraint: 0, before: 250, after: 300 }]
-  expect weights(tuner) == [300, 47]
+  expect weights(tuner) == [300, 47] and tuner.dry_rounds == 6
 
   _ = tuner.report("valid", 0, [0, 0], is_dead_end: false)
   _ = end_stuck(edit tuner)
-  expect weights(tuner) == [360, 39]
+  expect weights(tuner) == [360, 39] and tuner.dry_rounds == 0
 
   _ = end_stuck(edit tuner)
-  expect weights(tuner) == [432, 32]
+  expect weights(tuner) == [432, 32] and tuner.dry_rounds == 1
+}
+
+test "a round with no reports, or only a refused one, leaves the count alone" {
+  var tuner = Tuner<Text>.new([Constraint {}, Constraint {}])
+  for _ in 0..3 { _ = end_stuck(edit tuner) }
+  expect tuner.end_round().is_empty()
+  expect tuner.report("refused", 0, [0], is_dead_end: true) fails :wrong_count(2, 1)
+  expect tuner.end_round().is_empty()
+  expect weights(tuner) == [173, 57] and tuner.dry_rounds == 3
+
+  for expected in [[208, 47], [250, 47]] {
+    _ = end_stuck(edit tuner)
+    expect weights(tuner) == expected
+  }
+}
+
+test "with a patience of 1, weights fade only in a round that had a valid report" {
+  var tuner = Tuner<Text>.new([Constraint {}, Constraint {}], patience: 1)
+  _ = tuner.report("cheap", 10, [0, 0], is_dead_end: true)
+  _ = tuner.end_round()
+  expect weights(tuner) == [83, 83] and tuner.patience == 1
+
+  _ = end_stuck(edit tuner)
+  expect weights(tuner) == [100, 83]
+
+  _ = tuner.report("step", 0, [1, 0], is_dead_end: false)
+  expect tuner.end_round().is_empty() and tuner.dry_rounds == 2
+
+  _ = tuner.report("dear", 20, [0, 0], is_dead_end: true)
+  _ = tuner.end_round()
+  expect weights(tuner) == [83, 69] and tuner.dry_rounds == 0 and tuner.best?.cost == 10
 }
 
 test "any valid report puts the count back to 0, when its round ends" {
