@@ -1,7 +1,7 @@
 # Notes
 
 ## Open questions about the spec
-None.
+- **Is it acceptable that a pattern which lists all of a `Tuner`'s fields now needs `..`?** Programs from before the patience are to compile unchanged, but Stet refuses `Tuner { penalties, best } = tuner` once the record has any other field, and the patience has to be stored somewhere. It compiles as `Tuner { penalties, best, .. }`. No other use is known to be affected.
 
 ## Rules that must always hold
 1. Every weight is a positive whole number within the bounds that I gave it.

@@ -86,6 +86,11 @@ These two local searches have many constraints, one dead end in each round and t
 
 At 100 no weight ever fades, so nothing pulls the search back across the edge: it stays at its first valid dead end unless you move it yourself.
 
+The patience has these limits:
+- **Rates can settle above their targets while fading is held,** since the weights then only rise. With ten constraints, a target of 50% gave 74% at the default patience, and 49% at one that was never reached.
+- **A problem with no valid candidate stops fading for good,** unless the patience is very large. The weights of the constraints that it keeps breaking climb to their upper bounds. A patience of `Int.max_value()` is never reached in practice.
+- **No setting is sure to find a valid candidate,** even if there is one.
+
 ## What's proved
 - Every weight is a positive whole number within its bounds.
 - Any settings in the ranges above can start a search, and a `Constraint` or a `Tuner` never holds any others.

@@ -59,3 +59,19 @@ test "twenty dead ends in each round bring the rate back near its target" {
   percent = settled_percent(constraint, fair_weight, 20 * dead_end_every, dead_end_every)
   expect (percent - 20).abs() <= 3
 }
+
+// The same stand-in with ten constraints, which it seldom satisfies all at once.
+test "rates settle above their target while fading is held, by as much as README.md says" {
+  (patience, percent) = each((5, 74), (Int.max_value(), 49))
+  var tuner = Tuner<Int>.new(List.filled(10, Constraint {}), patience), rng = random.new(1)
+  for _ in 0..5000 {
+    violations = tuner.penalties.map(penalty => {
+      if rng.below(penalty.weight + 1000) < penalty.weight { 0 } else { 1 }
+    })
+
+    _ = tuner.report(0, 0, violations, is_dead_end: true)
+    _ = tuner.end_round()
+  }
+
+  expect tuner.penalties[0].overall.percent() == percent
+}

@@ -61,6 +61,13 @@ test "with a patience of 1, weights fade only in a round that had a valid report
   expect weights(tuner) == [83, 69] and tuner.dry_rounds == 0 and tuner.best?.cost == 10
 }
 
+test "a problem with no valid candidate stops fading for good, unless the patience is very large" {
+  (patience, last_weight) = each((5, 47), (Int.max_value(), 1))
+  var tuner = Tuner<Text>.new([Constraint {}, Constraint {}], patience)
+  for _ in 0..1000 { _ = end_stuck(edit tuner) }
+  expect weights(tuner) == [1_000_000_000, last_weight] and tuner.dry_rounds == 1000
+}
+
 test "any valid report puts the count back to 0, when its round ends" {
   var tuner = Tuner<Text>.new([Constraint {}, Constraint {}])
   _ = tuner.report("best", 1, [0, 0], is_dead_end: true)
