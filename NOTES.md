@@ -8,7 +8,7 @@
 2. A candidate that breaks nothing scores exactly its cost, and one that breaks something scores more.
 3. A constraint that was satisfied throughout a round never gains weight.
 4. The remembered best is always valid, and only a cheaper valid candidate replaces it.
-5. A constraint that persists at dead ends gains weight, and any other that is satisfied more often than its target loses weight, as far as its bounds allow. That rate is the one at the round's dead ends, or over all of its reports if it had no dead end. No weight fades while the dry rounds in a row have reached the patience.
+5. A constraint that persists at dead ends gains weight, and any other that is satisfied more often than its target loses weight, as far as its bounds allow. That rate is the one at the round's dead ends, or over all of its reports if it had no dead end. But no weight fades in a round that ends with the dry rounds in a row at the patience or beyond.
 6. Weights change only when a round ends, and I'm told of every change.
 7. A report that is refused changes nothing.
 8. In a round with a dead end, the other reports affect the weights only by whether one of them was valid.
@@ -16,7 +16,8 @@
 
 ## Other rules
 - Of valid candidates that tie on cost, the one that was reported first stays the best.
-- A dead end counts toward the round's rate too, so report each visit once.
+- The caller says what a round and a dead end are. A constraint "persists" if its rate at the round's dead ends is below its target.
+- A dead end is counted in the `round` and `overall` tallies too, so report each visit once.
 - Ending a round that had no reports changes nothing.
 - A negative violation is refused and not read as 0, since it could be an equality that's broken from below.
 - A candidate with several problems is refused for the first: a wrong count, and then whichever of a negative violation and too large a score comes first in the list.

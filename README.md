@@ -88,7 +88,7 @@ At 100 no weight ever fades, so nothing pulls the search back across the edge: i
 
 The patience has these limits:
 - **Rates can settle above their targets while fading is held,** since the weights then only rise. With ten constraints, a target of 50% gave 74% at the default patience, and 49% at one that was never reached.
-- **A problem with no valid candidate stops fading for good,** unless the patience is very large. The weights of the constraints that it keeps breaking climb to their upper bounds. A patience of `Int.max_value()` is never reached in practice.
+- **A problem with no valid candidate stops fading for good,** unless the patience is very large. The weights of the constraints that its dead ends keep breaking climb to their upper bounds. A patience of `Int.max_value()` is never reached in practice.
 - **No setting is sure to find a valid candidate,** even if there is one.
 
 ## What's proved
