@@ -1,7 +1,7 @@
 # Notes
 
 ## Open questions about the spec
-- **Is it acceptable that a pattern which lists all of a `Tuner`'s fields now needs `..`?** Programs from before the patience are to compile unchanged, but Stet refuses `Tuner { penalties, best } = tuner` once the record has any other field, and the patience has to be stored somewhere. It compiles as `Tuner { penalties, best, .. }`. No other use is known to be affected.
+None.
 
 ## Rules that must always hold
 1. Every weight is a positive whole number within the bounds that I gave it.
@@ -10,9 +10,14 @@
 4. The remembered best is always valid, and only a cheaper valid candidate replaces it.
 5. A constraint that persists at dead ends gains weight, and any other that is satisfied more often than its target loses weight, as far as its bounds allow. That rate is the one at the round's dead ends, or over all of its reports if it had no dead end. But no weight fades in a round that ends with the dry rounds in a row at the patience or beyond.
 6. Weights change only when a round ends, and I'm told of every change.
-7. A report that is refused changes nothing.
+7. A call that is refused changes nothing.
 8. In a round with a dead end, the other reports affect the weights only by whether one of them was valid.
 9. Once the dry rounds in a row reach the patience, no weight falls until a valid candidate is reported.
+10. Whatever moves and rounds came before, the score of the position or of a move is exactly its full list's score.
+11. Reporting the position can't be told from reporting its full list.
+12. Only setting or moving changes the position. Those count nothing, and never change the best.
+13. Every tally is right whenever I read it, even in mid-round.
+14. Only starting a search, ending a round and the calls that take a full list take time in proportion to the number of constraints.
 
 ## Other rules
 - Of valid candidates that tie on cost, the one that was reported first stays the best.
@@ -20,4 +25,7 @@
 - A dead end is counted in the `round` and `overall` tallies too, so report each visit once.
 - Ending a round that had no reports changes nothing.
 - A negative violation is refused and not read as 0, since it could be an equality that's broken from below.
-- A candidate with several problems is refused for the first: a wrong count, and then whichever of a negative violation and too large a score comes first in the list.
+- A full list with several problems is refused for the first: a wrong count, and then whichever of a negative violation and too large a score comes first in the list.
+- With no position, reading it is refused, as trying a move is. Reading the violation or the tallies of a constraint that doesn't exist is refused too.
+- A program that compiled before a change still does, unless it has a pattern that lists all of a record's fields, or reads a tally from a `Penalty`. So `Problem` gains no cases, and a `Tuner` or a `Penalty` can be compared, or be the key of a Map.
+- Tuners that differ only in the moves that took them to the same position are equal.
