@@ -45,7 +45,8 @@ It prints `7 crates cost 3500`. demo/main.stet is a larger search, which compare
 | `best` | The cheapest valid `candidate` that was reported and its `cost`, or none. |
 | `patience`, `dry_rounds` | The search's [patience](#patience), and how many rounds in a row have ended with nothing valid. |
 | `round_so_far` | Whether this round is still `:empty`, is `:dry` so far, or `:had_valid`. |
-| `penalties[i]` | A constraint's `weight`, and how often it was satisfied in this `round`, at this round's `dead_ends` and `overall`, as in `penalties[i].overall.percent()`. |
+| `penalties[i]` | A constraint's settings, as `constraint`, and its present `weight`. |
+| `tallies(i)` | How often a constraint was satisfied in this `round`, at this round's `dead_ends` and `overall`, as in `tallies(i).overall.percent()`. It fails if there's no such constraint. |
 
 Costs and violations are Ints, so count in cents, seconds or grams. A cost may be negative. `score` and `report` fail with a `Problem` if there isn't one violation for each constraint, if one is negative, or if the score doesn't fit in an Int. Each call takes time in proportion to the number of constraints, apart from copying a new best.
 

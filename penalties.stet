@@ -5,12 +5,13 @@ pub module
 must only panic explicitly
 
 import ./penalty
-import ./tally
+import ./tally { Counts }
 
 pub type Constraint = penalty.Constraint
 pub type Penalty = penalty.Penalty
 pub type Percent = tally.Percent
 pub type StepPercent = penalty.StepPercent
+pub type Tallies = tally.Tallies
 pub type Tally = tally.Tally
 pub type TargetPercent = penalty.TargetPercent
 pub type Weight = penalty.Weight
@@ -38,6 +39,18 @@ Problem is Shown {
   }
 }
 
+// Why a call that names constraints was refused. These aren't more cases of Problem, since callers
+// may have a `match` that covers all of those.
+pub type Refusal = no_such_constraint(constraint: Int)
+
+Refusal is Shown {
+  fn text(self) -> Text {
+    match self {
+      :no_such_constraint(constraint) => "constraint {constraint} doesn't exist"
+    }
+  }
+}
+
 // A candidate that broke no constraint, and its cost.
 pub data Best<Candidate: Owned + Copy> { candidate: Candidate, cost: Int }
 
@@ -57,14 +70,13 @@ pub type Tuner<Candidate: Owned + Copy> {
   pub readonly patience: Patience,
   // How many dry rounds in a row have ended. A round with no reports leaves this alone.
   pub readonly dry_rounds: Int = 0,
-  // This isn't private, since callers could then no longer compare tuners with `==`.
   pub readonly round_so_far: RoundKind = :empty,
+  reports: Counts = Counts.new(),
 }
+  claim every each in @penalties { @reports.includes(each.breaks) }
   // Each dry round took a report that broke a constraint, so the count can't overflow.
   claim @dry_rounds >= 0 and if @round_so_far is :dry { not @penalties.is_empty() }
-  claim every each in @penalties {
-    @dry_rounds + (if @round_so_far is :dry { 1 } else { 0 }) <= each.overall.total
-  }
+  claim @dry_rounds + (if @round_so_far is :dry { 1 } else { 0 }) <= @reports.overall
   claim every pub method except [report] { identical(@best, old @best) }
   // The settings stay as they were given, and weights change only when a round ends.
   claim every pub method { @patience == old @patience }
@@ -85,6 +97,9 @@ pub type Tuner<Candidate: Owned + Copy> {
       }
   }
 
+// Without this line, the private fields would stop callers from comparing tuners with `==`.
+Tuner is Equal
+
 pub fn Tuner.new(constraints: [Constraint], patience: Patience = 5) -> Tuner<Candidate> {
   claim never panics
   claim result.best is none and result.penalties.size == constraints.size
@@ -94,8 +109,10 @@ pub fn Tuner.new(constraints: [Constraint], patience: Patience = 5) -> Tuner<Can
       and result.penalties[i].weight == constraint.start_weight
   }
 
-  claim every each in result.penalties {
-    each.round.total == 0 and each.dead_ends.total == 0 and each.overall.total == 0
+  claim every i in 0..constraints.size {
+    result.tallies(i).round.total == 0
+      and result.tallies(i).dead_ends.total == 0
+      and result.tallies(i).overall.total == 0
   }
 
   Tuner { penalties: constraints.map(constraint => Penalty.new(constraint)), patience }
@@ -160,8 +177,8 @@ pub fn Tuner.report(
 
   claim @penalties.size == old @penalties.size
   claim if succeeds {
-    every i, after in @penalties {
-      after.has_recorded(old @penalties[i], violations[i] == 0, is_dead_end)
+    every i, violation in violations {
+      @tallies(i).has_recorded((old self).tallies(i), violation == 0, is_dead_end)
     }
   }
 
@@ -175,7 +192,10 @@ pub fn Tuner.report(
 
   // Scoring comes first, so that a report that's refused changes nothing.
   score = @score(cost, violations)
-  for i, violation in violations { @penalties[i].record(violation == 0, is_dead_end) }
+  @reports.add(is_dead_end)
+  for i, violation in violations {
+    if violation > 0 { @penalties[i].record_break(is_dead_end) }
+  }
 
   is_valid = violations.all(violation => violation == 0)
   @round_so_far = if is_valid or @round_so_far is :had_valid { :had_valid } else { :dry }
@@ -190,6 +210,25 @@ fn Tuner.is_cheaper_than_best(self, cost: Int) -> Bool {
   cost < best.cost
 }
 
+// Returns how often a constraint has been satisfied, up to the latest report.
+pub fn Tuner.tallies(self, constraint: Int) -> Tallies fails Refusal {
+  claim never panics
+  claim succeeds == (0 <= constraint < @penalties.size)
+  claim if fails refusal { refusal == :no_such_constraint(constraint) }
+  claim if succeeds {
+    result.dead_ends.total <= result.round.total <= result.overall.total
+  }
+
+  // A constraint that a dead end broke wasn't satisfied throughout the round.
+  claim if succeeds {
+    result.dead_ends.total - result.dead_ends.satisfied
+      <= result.round.total - result.round.satisfied
+  }
+
+  named = @penalties.get(constraint) else fail :no_such_constraint(constraint)
+  @reports.tallies(named.breaks)
+}
+
 // Adapts the weights to this round's reports, starts a new round, and returns the weights that
 // moved. A constraint gains weight if the dead ends satisfied it less often than its target, and
 // loses weight if they satisfied it more often. In a round with no dead end, it loses weight if the
@@ -202,12 +241,13 @@ pub fn Tuner.end_round(edit self) -> List<Change> {
   claim @penalties.size == old @penalties.size
   claim every i, after in @penalties {
     if @dry_rounds < @patience {
-      after.has_adapted(old @penalties[i])
+      after.has_adapted(old @penalties[i], (old self).tallies(i))
     } else {
-      after.has_adapted_without_fading(old @penalties[i])
+      after.has_adapted_without_fading(old @penalties[i], (old self).tallies(i))
     }
   }
 
+  claim every i in 0..@penalties.size { @tallies(i).starts_round_after((old self).tallies(i)) }
   claim @round_so_far is :empty
   claim if old @round_so_far == :dry { @dry_rounds == old @dry_rounds + 1 }
   claim if old @round_so_far == :had_valid { @dry_rounds == 0 }
@@ -215,7 +255,9 @@ pub fn Tuner.end_round(edit self) -> List<Change> {
 
   // A constraint that was satisfied throughout the round never gains weight.
   claim every i, before in old @penalties {
-    if before.round.satisfied == before.round.total { @penalties[i].weight <= before.weight }
+    if (old self).tallies(i).round.satisfied == (old self).tallies(i).round.total {
+      @penalties[i].weight <= before.weight
+    }
   }
 
   // No round makes a weight lurch: the larger of the old and the new is within one step of the
@@ -241,11 +283,13 @@ pub fn Tuner.end_round(edit self) -> List<Change> {
   var changes = List<Change>()
   for constraint in 0..@penalties.size {
     before = @penalties[constraint].weight
-    @penalties[constraint].end_round(may_fade)
+    tallies = @reports.tallies(@penalties[constraint].breaks)
+    @penalties[constraint].end_round(tallies, may_fade)
     after = @penalties[constraint].weight
     if after != before { changes.push(Change { constraint, before, after }) }
   }
 
+  @reports.start_round()
   changes
 }
 
@@ -254,6 +298,8 @@ pub fn Tuner.end_round(edit self) -> List<Change> {
 pub spec fn breaks_nothing(violations: [Int]) -> Bool {
   every violation in violations { violation == 0 }
 }
+
+pub spec fn Tuner.report_count(self) -> Int { @reports.overall }
 
 pub spec fn Tuner.can_score(self, cost: Int, violations: [Int]) -> Bool {
   violations.size == @penalties.size

@@ -56,6 +56,7 @@ test "a problem says what's wrong" {
   expect "{Problem.negative_violation(2)}" == "the violation of constraint 2 is negative"
   expect "{Problem.score_too_large}"
     == "the score is too large for an Int, so try a lower max_weight"
+  expect "{Refusal.no_such_constraint(-1)}" == "constraint -1 doesn't exist"
 }
 
 test "only a cheaper valid candidate becomes the best" {
@@ -104,9 +105,14 @@ test "each constraint's satisfaction is counted, and apart from that at dead end
   _ = tuner.report("c", 0, [0, 9], is_dead_end: true)
   _ = tuner.score(0, [1, 1])  // This isn't a report, so it isn't counted.
 
-  expect tuner.penalties.map(each => each.round.percent()) == [100, 33]
-  expect tuner.penalties[1].overall == Tally { satisfied: 1, total: 3 }
-  expect tuner.penalties[1].dead_ends == Tally { satisfied: 0, total: 1 }
+  expect [0, 1].map(i => tuner.tallies(i).round.percent()) == [100, 33]
+  expect tuner.tallies(1).overall == Tally { satisfied: 1, total: 3 }
+  expect tuner.tallies(1).dead_ends == Tally { satisfied: 0, total: 1 }
+}
+
+test "a constraint that doesn't exist has no tallies" {
+  constraint = each(Int.min_value(), -1, 2, Int.max_value())
+  expect tuner_with([10, 10]).tallies(constraint) fails :no_such_constraint(constraint)
 }
 
 // Plays a round with one constraint, and returns its new weight. Each letter is a report: s if the
@@ -244,5 +250,5 @@ test "a round's dead ends don't count against the next" {
 
   _ = tuner.report("free", 0, [0], is_dead_end: false)
   expect tuner.end_round() == [Change { constraint: 0, before: 120, after: 100 }]
-  expect tuner.penalties[0].overall == Tally { satisfied: 1, total: 2 }
+  expect tuner.tallies(0).overall == Tally { satisfied: 1, total: 2 }
 }

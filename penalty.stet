@@ -1,6 +1,6 @@
 // The weight of one constraint, and the rule that adapts it.
 
-import ./tally { Percent, Tally }
+import ./tally { Counts, Percent, Tallies }
 
 // The price of one unit of violation, in the same units as a candidate's cost.
 pub type Weight = Int where it >= 1
@@ -21,55 +21,50 @@ pub data Constraint {
   step_percent: StepPercent = 40,
 } where min_weight <= start_weight <= max_weight
 
-// A constraint, its present weight, and how often it has been satisfied.
+// A constraint, and its present weight.
 pub type Penalty {
   pub readonly constraint: Constraint,
   pub readonly weight: Weight,
-  // All of this round's reports, including its dead ends.
-  pub readonly round: Tally = Tally {},
-  // Just this round's dead ends.
-  pub readonly dead_ends: Tally = Tally {},
-  // Every report since the search began.
-  pub readonly overall: Tally = Tally {},
+  // The reports that broke it. `Tuner.tallies` works out how often it was satisfied.
+  internal readonly breaks: Counts = Counts.new(),
 }
   claim 1 <= @constraint.min_weight <= @weight <= @constraint.max_weight
-  claim @dead_ends.total <= @round.total <= @overall.total
-  // A constraint that a dead end broke wasn't satisfied throughout the round.
-  claim @dead_ends.total - @dead_ends.satisfied <= @round.total - @round.satisfied
+
+// Without this line, the field that callers can't read would stop them from using `==`.
+Penalty is Equal
 
 internal fn Penalty.new(constraint: Constraint) -> Penalty {
   Penalty { constraint, weight: constraint.start_weight }
 }
 
-internal fn Penalty.record(edit self, is_satisfied: Bool, is_dead_end: Bool) {
-  claim @has_recorded(old self, is_satisfied, is_dead_end)
+internal fn Penalty.record_break(edit self, is_dead_end: Bool) { @breaks.add(is_dead_end) }
 
-  @round.add(is_satisfied)
-  @overall.add(is_satisfied)
-  if is_dead_end { @dead_ends.add(is_satisfied) }
-}
+internal fn Penalty.end_round(edit self, tallies: Tallies, may_fade: Bool) {
+  claim if may_fade {
+    @has_adapted(old self, tallies)
+  } else {
+    @has_adapted_without_fading(old self, tallies)
+  }
 
-internal fn Penalty.end_round(edit self, may_fade: Bool) {
-  claim if may_fade { @has_adapted(old self) } else { @has_adapted_without_fading(old self) }
   claim @is_within_a_step_of(old @weight)
+  claim @breaks.round == 0 and @breaks.overall == old @breaks.overall
 
-  @weight = @next_weight(may_fade)
-  @round = Tally {}
-  @dead_ends = Tally {}
+  @weight = @next_weight(tallies, may_fade)
+  @breaks.start_round()
 }
 
 // The move is in proportion to the distance from the target, so that rises and falls cancel out at
 // about the target rate even when each round has just one report. It's rounded away from the
 // present weight, or a small weight would never move.
-fn Penalty.next_weight(self, may_fade: Bool) -> Weight {
-  shortfall = -@dead_ends.points_above(@constraint.target_percent)
+fn Penalty.next_weight(self, tallies: Tallies, may_fade: Bool) -> Weight {
+  shortfall = -tallies.dead_ends.points_above(@constraint.target_percent)
   if shortfall > 0 {
     raised = (@weight * @factor(shortfall) + factor_of_one - 1) / factor_of_one
     return Int(min(raised, i128(@constraint.max_weight)))
   }
 
   // The steps on the way to a dead end say more about where the search began than about the weight.
-  rate = if @dead_ends.total > 0 { @dead_ends } else { @round }
+  rate = if tallies.dead_ends.total > 0 { tallies.dead_ends } else { tallies.round }
   surplus = rate.points_above(@constraint.target_percent)
   if may_fade and surplus > 0 {
     faded = @weight * factor_of_one / @factor(surplus)
@@ -88,23 +83,18 @@ fn Penalty.factor(self, distance: Percent) -> i128 {
 
 // The claims are written in terms of these definitions, which are never compiled.
 
-pub spec fn Penalty.persists_at_dead_ends(self) -> Bool {
-  @dead_ends.is_below(@constraint.target_percent)
-}
-
-// The reports whose rate decides whether the weight fades, and how far.
-spec fn Penalty.judged_for_fading(self) -> Tally {
-  if @dead_ends.total == 0 { @round } else { @dead_ends }
+pub spec fn Penalty.persists_at_dead_ends(self, tallies: Tallies) -> Bool {
+  tallies.dead_ends.is_below(@constraint.target_percent)
 }
 
 // The weight that README.md's three rules give when the round ends, if fading isn't held. It shares
 // no arithmetic with `next_weight`, so that one slip can't change both.
-pub spec fn Penalty.weight_by_the_rules(self) -> Int {
+pub spec fn Penalty.weight_by_the_rules(self, tallies: Tallies) -> Int {
   target = @constraint.target_percent
   step = @constraint.step_percent
-  judged = @judged_for_fading()
-  if @persists_at_dead_ends() {
-    raised = (@weight * (10_000 + step * @dead_ends.distance_from(target))).ceil_div(10_000)
+  judged = tallies.judged_for_fading()
+  if @persists_at_dead_ends(tallies) {
+    raised = (@weight * (10_000 + step * tallies.dead_ends.distance_from(target))).ceil_div(10_000)
     min(raised, @constraint.max_weight)
   } else if judged.is_above(target) {
     faded = (@weight * 10_000).floor_div(10_000 + step * judged.distance_from(target))
@@ -114,52 +104,28 @@ pub spec fn Penalty.weight_by_the_rules(self) -> Int {
   }
 }
 
-// Whether this is `before` at the start of the next round, with its weight moved the right way and
-// by the right amount.
-pub spec fn Penalty.has_adapted(self, before: Penalty) -> Bool {
+// Whether this is `before` after a round with these tallies, with its weight moved the right way
+// and by the right amount.
+pub spec fn Penalty.has_adapted(self, before: Penalty, tallies: Tallies) -> Bool {
   limits = before.constraint
-  moved_rightly = if before.persists_at_dead_ends() {
+  moved_rightly = if before.persists_at_dead_ends(tallies) {
     @weight >= min(before.weight + 1, limits.max_weight)
-  } else if before.judged_for_fading().is_above(limits.target_percent) {
+  } else if tallies.judged_for_fading().is_above(limits.target_percent) {
     @weight <= max(before.weight - 1, limits.min_weight)
   } else {
     @weight == before.weight
   }
 
-  moved_rightly and @weight == before.weight_by_the_rules() and @starts_round_after(before)
+  moved_rightly and @weight == before.weight_by_the_rules(tallies) and @constraint == limits
 }
 
 // The same while fading is held, when a weight rises as usual and otherwise stays as it is.
-pub spec fn Penalty.has_adapted_without_fading(self, before: Penalty) -> Bool {
-  @weight == max(before.weight, before.weight_by_the_rules()) and @starts_round_after(before)
-}
-
-spec fn Penalty.starts_round_after(self, before: Penalty) -> Bool {
-  @constraint == before.constraint
-    and @overall == before.overall
-    and @round.total == 0
-    and @dead_ends.total == 0
+pub spec fn Penalty.has_adapted_without_fading(self, before: Penalty, tallies: Tallies) -> Bool {
+  @weight == max(before.weight, before.weight_by_the_rules(tallies))
+    and @constraint == before.constraint
 }
 
 pub spec fn Penalty.is_within_a_step_of(self, other: Int) -> Bool {
   (@weight - 1) * 100 < other * (100 + @constraint.step_percent)
     and other * 100 < (@weight + 1) * (100 + @constraint.step_percent)
-}
-
-// Whether this is `before` with one more report counted, and nothing else changed.
-pub spec fn Penalty.has_recorded(
-  self,
-  before: Penalty,
-  is_satisfied: Bool,
-  is_dead_end: Bool,
-) -> Bool {
-  @constraint == before.constraint
-    and @weight == before.weight
-    and @round.is_one_more_than(before.round, is_satisfied)
-    and @overall.is_one_more_than(before.overall, is_satisfied)
-    and if is_dead_end {
-      @dead_ends.is_one_more_than(before.dead_ends, is_satisfied)
-    } else {
-      @dead_ends == before.dead_ends
-    }
 }

@@ -50,7 +50,7 @@ pub proof fn settings_are_in_range(settings: Constraint, tuner: Tuner<Int>) {
 
 // No report panics, whatever is in it, until there have been more than an Int can count.
 pub fn play_visit(edit tuner: Tuner<Int>, visit: Visit) {
-  proved require every each in tuner.penalties { each.overall.total < Int.max_value() }
+  proved require tuner.report_count() < Int.max_value()
 
   claim never panics
 
@@ -62,7 +62,8 @@ pub fn play_visit(edit tuner: Tuner<Int>, visit: Visit) {
 // A constraint that's satisfied throughout a round never gains weight, whatever came before. The
 // round starts with nothing counted, which is how both `new` and `end_round` leave a tuner.
 pub fn play_round(edit tuner: Tuner<Int>, visits: [Visit], watched: Size) {
-  require watched < tuner.penalties.size and tuner.penalties[watched].round.total == 0
+  require watched < tuner.penalties.size
+  require (tuner.tallies(watched).round.total == 0) catch _ { false }
   require every visit in visits { visit.violations.get(watched) == 0 }
 
   claim watched < tuner.penalties.size
@@ -77,11 +78,11 @@ pub fn play_round(edit tuner: Tuner<Int>, visits: [Visit], watched: Size) {
   }
 
   for at, visit in visits {
-    invariant tuner.penalties[watched].round.satisfied == tuner.penalties[watched].round.total
+    invariant tuner.tallies(watched).round.satisfied == tuner.tallies(watched).round.total
     invariant tuner.penalties[watched].constraint == before.constraint
     invariant tuner.penalties[watched].weight == before.weight
     invariant tuner.penalties.size == (old tuner).penalties.size
-    invariant (tuner.penalties[watched].round.total > 0 and tuner.round_so_far is :had_valid)
+    invariant (tuner.tallies(watched).round.total > 0 and tuner.round_so_far is :had_valid)
       or every i in 0..at { not visits[i].is_valid(tuner.penalties.size) }
 
     _ = tuner.report(visit.candidate, visit.cost, visit.violations, visit.is_dead_end) catch _ {
@@ -110,7 +111,7 @@ pub fn play_twin_rounds(edit tuner: Tuner<Int>, edit twin: Tuner<Int>, visits: [
     invariant twin.penalties.size == start.penalties.size
     invariant every i, each in tuner.penalties {
       each.constraint == twin.penalties[i].constraint
-        and each.dead_ends == twin.penalties[i].dead_ends
+        and tuner.tallies(i).dead_ends == twin.tallies(i).dead_ends
         and each.weight == start.penalties[i].weight
         and each.weight == twin.penalties[i].weight
     }
@@ -120,7 +121,7 @@ pub fn play_twin_rounds(edit tuner: Tuner<Int>, edit twin: Tuner<Int>, visits: [
     invariant (tuner.round_so_far is not :empty and twin.round_so_far is not :empty)
       or every i in 0..at { not visits[i].is_counted_dead_end(start) }
 
-    invariant (every each in tuner.penalties { each.dead_ends.total > 0 })
+    invariant (every i in 0..tuner.penalties.size { tuner.tallies(i).dead_ends.total > 0 })
       or every i in 0..at { not visits[i].is_counted_dead_end(start) }
 
     if visit.is_dead_end {

@@ -5,11 +5,46 @@ pub type Percent = Int where 0 <= it <= 100
 // Of `total` candidates, `satisfied` met the constraint.
 pub data Tally { satisfied: Int = 0, total: Int = 0 } where 0 <= satisfied <= total
 
-internal fn Tally.add(edit self, is_satisfied: Bool) {
-  claim @is_one_more_than(old self, is_satisfied)
+// How often one constraint has been satisfied.
+pub data Tallies {
+  // All of this round's reports, including its dead ends.
+  round: Tally,
+  // Just this round's dead ends.
+  dead_ends: Tally,
+  // Every report since the search began.
+  overall: Tally,
+}
 
-  @total += 1
-  if is_satisfied { @satisfied += 1 }
+// Counts reports, over the same three spans. A search counts all of its reports once, and each
+// constraint counts just those that broke it, so a report needn't visit the ones that it satisfies.
+internal type Counts {
+  internal readonly round: Int = 0,
+  internal readonly dead_ends: Int = 0,
+  internal readonly overall: Int = 0,
+}
+  claim 0 <= @dead_ends <= @round <= @overall
+
+Counts is Equal
+
+internal fn Counts.new() -> Counts { Counts {} }
+
+internal fn Counts.add(edit self, is_dead_end: Bool) {
+  @overall += 1
+  @round += 1
+  if is_dead_end { @dead_ends += 1 }
+}
+
+internal fn Counts.start_round(edit self) { (@round, @dead_ends) = (0, 0) }
+
+// Returns the tallies of a constraint that some of these reports broke.
+internal fn Counts.tallies(self, breaks: Counts) -> Tallies {
+  proved require @includes(breaks)
+
+  Tallies {
+    round: Tally { satisfied: @round - breaks.round, total: @round },
+    dead_ends: Tally { satisfied: @dead_ends - breaks.dead_ends, total: @dead_ends },
+    overall: Tally { satisfied: @overall - breaks.overall, total: @overall },
+  }
 }
 
 // Returns the share that met the constraint, rounded down, or none if nothing has been counted.
@@ -46,6 +81,35 @@ pub spec fn Tally.distance_from(self, target: Int) -> Int {
 
 pub spec fn Tally.is_one_more_than(self, before: Tally, is_satisfied: Bool) -> Bool {
   @total == before.total + 1 and @satisfied == before.satisfied + if is_satisfied { 1 } else { 0 }
+}
+
+// Whether these are `before` with one more report counted.
+pub spec fn Tallies.has_recorded(
+  self,
+  before: Tallies,
+  is_satisfied: Bool,
+  is_dead_end: Bool,
+) -> Bool {
+  @round.is_one_more_than(before.round, is_satisfied)
+    and @overall.is_one_more_than(before.overall, is_satisfied)
+    and if is_dead_end {
+      @dead_ends.is_one_more_than(before.dead_ends, is_satisfied)
+    } else {
+      @dead_ends == before.dead_ends
+    }
+}
+
+pub spec fn Tallies.starts_round_after(self, before: Tallies) -> Bool {
+  @overall == before.overall and @round.total == 0 and @dead_ends.total == 0
+}
+
+// The reports whose rate decides whether the weight fades, and how far.
+internal spec fn Tallies.judged_for_fading(self) -> Tally {
+  if @dead_ends.total == 0 { @round } else { @dead_ends }
+}
+
+internal spec fn Counts.includes(self, part: Counts) -> Bool {
+  part.round <= @round and part.dead_ends <= @dead_ends and part.overall <= @overall
 }
 
 test Tally.percent {

@@ -73,5 +73,5 @@ test "rates settle above their target while fading is held, by as much as README
     _ = tuner.end_round()
   }
 
-  expect tuner.penalties[0].overall.percent() == percent
+  expect tuner.tallies(0).overall.percent() == percent
 }

@@ -1,7 +1,7 @@
 // Compares the tuner with a slow model that keeps every report, and finds each new weight by
 // counting up or down to it.
 
-import penalties { Change, Constraint, StepPercent, TargetPercent, Tuner, Weight }
+import penalties { Change, Constraint, StepPercent, Tally, TargetPercent, Tuner, Weight }
 
 // These are small, so that costs tie, violations are often 0, and weights reach their bounds.
 type Cost = Int where -3 <= it <= 3
@@ -34,6 +34,10 @@ fn points_short(part: Int, whole: Int, percent: Int) -> Int {
 fn dry_rounds_in_a_row(rounds: [List<Visit>]) -> Int {
   last_valid = rounds.find_last_where(round => round.any(visit => visit.violations == [0, 0]))
   rounds[(last_valid else -1) + 1..].count(round => not round.is_empty())
+}
+
+fn model_tally(visits: [Visit], index: Int) -> Tally {
+  Tally { satisfied: visits.count(visit => visit.violations[index] == 0), total: visits.size }
 }
 
 fn model_weight(weight: Int, constraint: Constraint, index: Int, round: [Visit]) -> Int {
@@ -102,8 +106,11 @@ test "the tuner agrees with a model that keeps every report" (
 
     expect tuner.dry_rounds == dry_rounds_in_a_row(rounds)
     for index, penalty in tuner.penalties {
-      expect penalty.weight == weights[index] and penalty.overall.total == visits.size
-      expect penalty.overall.satisfied == visits.count(visit => visit.violations[index] == 0)
+      tallies = tuner.tallies(index)
+      round = visits[round_start..]
+      expect penalty.weight == weights[index] and tallies.overall == model_tally(visits, index)
+      expect tallies.round == model_tally(round, index)
+      expect tallies.dead_ends == model_tally(round.filter(visit => visit.is_dead_end), index)
     }
 
     valid = List.filled_by(visits.size, at => at).filter(at => visits[at].violations == [0, 0])
