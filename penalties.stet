@@ -4,10 +4,14 @@ pub module
 
 must only panic explicitly
 
+part moves
+
 import ./penalty
+import ./position { Position, all_satisfied, are_sound, lists_broken, with_pairs }
 import ./tally { Counts }
 
 pub type Constraint = penalty.Constraint
+pub type Pair = position.Pair
 pub type Penalty = penalty.Penalty
 pub type Percent = tally.Percent
 pub type StepPercent = penalty.StepPercent
@@ -22,7 +26,7 @@ pub type Patience = Int where it >= 1
 // What a round's reports come to. It's dry if it had some, and none of them was valid.
 pub type RoundKind = empty | dry | had_valid
 
-// Why a candidate couldn't be scored. A constraint is named by its position.
+// Why a full list couldn't be scored. A constraint is named by its index.
 pub type Problem =
   | wrong_count(expected: Int, given: Int)
   | negative_violation(constraint: Int)
@@ -39,14 +43,23 @@ Problem is Shown {
   }
 }
 
-// Why a call that names constraints was refused. These aren't more cases of Problem, since callers
-// may have a `match` that covers all of those.
-pub type Refusal = no_such_constraint(constraint: Int)
+// Why a call about the position or the tallies was refused. These aren't more cases of Problem,
+// since callers may have a `match` that covers all of those.
+pub type Refusal =
+  | no_position
+  | no_such_constraint(constraint: Int)
+  | named_twice(constraint: Int)
+  | negative_violation(constraint: Int)
+  | score_too_large
 
 Refusal is Shown {
   fn text(self) -> Text {
     match self {
+      :no_position => "there's no position, so call set_position first"
       :no_such_constraint(constraint) => "constraint {constraint} doesn't exist"
+      :named_twice(constraint) => "constraint {constraint} is named twice"
+      :negative_violation(constraint) => "{Problem.negative_violation(constraint)}"
+      :score_too_large => "{Problem.score_too_large}"
     }
   }
 }
@@ -57,7 +70,7 @@ pub data Best<Candidate: Owned + Copy> { candidate: Candidate, cost: Int }
 // What the tuner made of a candidate that was reported.
 pub data Outcome { score: Int, is_new_best: Bool }
 
-// A weight that moved when a round ended. The constraint is named by its position.
+// A weight that moved when a round ended. The constraint is named by its index.
 pub data Change { constraint: Int, before: Weight, after: Weight }
 
 // Holds the weights for one search, and the best that it has found. Candidate is your own type for
@@ -72,7 +85,15 @@ pub type Tuner<Candidate: Owned + Copy> {
   pub readonly dry_rounds: Int = 0,
   pub readonly round_so_far: RoundKind = :empty,
   reports: Counts = Counts.new(),
+  position: Position,
+  // The position's score, less its cost. It's kept so that a move only has to adjust it.
+  position_penalty: i128 = 0,
 }
+  claim @position.violations.size == @penalties.size
+  claim @position_penalty == total_penalty(@penalties, @position.violations)
+  // The score fitted in an Int at the last move, so no weights can make it overflow an i128.
+  claim @position.violations.sum() <= u64.max_value()
+  claim every pub method except [set_position] { identical(@position, old @position) }
   claim every each in @penalties { @reports.includes(each.breaks) }
   // Each dry round took a report that broke a constraint, so the count can't overflow.
   claim @dry_rounds >= 0 and if @round_so_far is :dry { not @penalties.is_empty() }
@@ -103,6 +124,7 @@ Tuner is Equal
 pub fn Tuner.new(constraints: [Constraint], patience: Patience = 5) -> Tuner<Candidate> {
   claim never panics
   claim result.best is none and result.penalties.size == constraints.size
+  claim not result.has_position()
   claim result.patience == patience and result.dry_rounds == 0 and result.round_so_far is :empty
   claim every i, constraint in constraints {
     result.penalties[i].constraint == constraint
@@ -115,7 +137,11 @@ pub fn Tuner.new(constraints: [Constraint], patience: Patience = 5) -> Tuner<Can
       and result.tallies(i).overall.total == 0
   }
 
-  Tuner { penalties: constraints.map(constraint => Penalty.new(constraint)), patience }
+  Tuner {
+    penalties: constraints.map(constraint => Penalty.new(constraint)),
+    patience,
+    position: Position.new(constraints.size),
+  }
 }
 
 // Returns the cost plus each violation times its weight. Lower is better. There has to be one
@@ -290,6 +316,7 @@ pub fn Tuner.end_round(edit self) -> List<Change> {
   }
 
   @reports.start_round()
+  @position_penalty = add_up_penalty(@penalties, @position)
   changes
 }
 

@@ -57,6 +57,11 @@ test "a problem says what's wrong" {
   expect "{Problem.score_too_large}"
     == "the score is too large for an Int, so try a lower max_weight"
   expect "{Refusal.no_such_constraint(-1)}" == "constraint -1 doesn't exist"
+  expect "{Refusal.no_position}" == "there's no position, so call set_position first"
+  expect "{Refusal.named_twice(4)}" == "constraint 4 is named twice"
+  expect "{Refusal.negative_violation(2)}" == "the violation of constraint 2 is negative"
+  expect "{Refusal.score_too_large}"
+    == "the score is too large for an Int, so try a lower max_weight"
 }
 
 test "only a cheaper valid candidate becomes the best" {

@@ -1,0 +1,189 @@
+// The calls that follow a search move by move, without going through all of its constraints.
+
+part of penalties
+
+// Starts from a candidate, in place of any earlier position, and returns its score. The constraints
+// that the pairs don't name are satisfied. This counts nothing.
+pub fn Tuner.set_position(edit self, cost: Int, pairs: [Pair]) -> Int fails Refusal {
+  spec full_list = with_pairs(all_satisfied(old @penalties.size), pairs)
+
+  claim never panics
+  claim succeeds == (old self).accepts(cost, pairs, full_list)
+  claim if fails refusal { (old self).is_first_refusal(refusal, cost, pairs, full_list) }
+  claim if fails { identical(self, old self) }
+  claim if succeeds {
+    result == cost + total_penalty(@penalties, full_list) and @is_at(cost, full_list)
+  }
+
+  @check_pairs(pairs)
+  score = @add_penalties(cost, pairs)
+  @position.mend_all()
+  @position.move(cost, pairs)
+  @position_penalty = i128(score) - cost
+  score
+}
+
+pub fn Tuner.position_cost(self) -> Int fails Refusal {
+  claim never panics
+  claim if @has_position() { succeeds and @is_at(result, @full_list()) } else { fails :no_position }
+
+  @position.cost else fail :no_position
+}
+
+// Returns the position's score at the present weights. The end of a round can make it too large.
+pub fn Tuner.position_score(self) -> Int fails Refusal {
+  claim never panics
+  claim if not @has_position() {
+    fails :no_position
+  } else if @can_score(@position_cost(), @full_list()) {
+    succeeds and result == @position_cost() + total_penalty(@penalties, @full_list())
+  } else {
+    fails :score_too_large
+  }
+
+  Int.of(@position_penalty + @position_cost()) else fail :score_too_large
+}
+
+// Returns how far the position breaks a constraint.
+pub fn Tuner.violation(self, constraint: Int) -> Int fails Refusal {
+  claim never panics
+  claim succeeds == (@has_position() and 0 <= constraint < @penalties.size)
+  claim if succeeds { result == @full_list()[constraint] }
+  claim if fails refusal {
+    if @has_position() {
+      refusal == :no_such_constraint(constraint)
+    } else {
+      refusal is :no_position
+    }
+  }
+
+  @check_position()
+  @position.violations.get(constraint) else fail :no_such_constraint(constraint)
+}
+
+// Returns how many constraints the position breaks.
+pub fn Tuner.broken_count(self) -> Int fails Refusal {
+  claim never panics
+  claim if @has_position() {
+    succeeds and result == @full_list().count(violation => violation > 0)
+  } else {
+    fails :no_position
+  }
+
+  @check_position()
+  @position.broken_count
+}
+
+// Returns the constraints that the position breaks, in increasing order.
+pub fn Tuner.broken_constraints(self) -> List<Int> fails Refusal {
+  claim never panics
+  claim if @has_position() {
+    succeeds and lists_broken(result, @full_list())
+  } else {
+    fails :no_position
+  }
+
+  @check_position()
+  @position.broken_constraints()
+}
+
+fn Tuner.check_position(self) fails Refusal {
+  if @position.cost is none { fail :no_position }
+}
+
+fn Tuner.check_pairs(self, pairs: [Pair]) fails Refusal {
+  claim succeeds == are_sound(pairs, @penalties.size)
+  claim if fails refusal { @is_first_fault(refusal, pairs) }
+
+  var named = Set<Int>()
+  named.reserve(pairs.size)
+  for (constraint, violation) in pairs {
+    if not 0 <= constraint < @penalties.size { fail :no_such_constraint(constraint) }
+    if not named.add(constraint) { fail :named_twice(constraint) }
+    if violation < 0 { fail :negative_violation(constraint) }
+  }
+}
+
+// Adds each pair's violation times its weight to a score. No term is negative, so once the sum is
+// too large, so is the finished one.
+fn Tuner.add_penalties(self, start: i128, pairs: [Pair]) -> Int fails Refusal {
+  proved require are_sound(pairs, @penalties.size) and start >= Int.min_value()
+
+  spec total = start + penalty_of_pairs(@penalties, pairs)
+  claim if total <= Int.max_value() { succeeds and result == total } else { fails :score_too_large }
+
+  var score = Int.of(start) else fail :score_too_large
+  for (constraint, violation) in pairs {
+    score =
+      Int.of(i128(@penalties[constraint].weight) * violation + score) else fail :score_too_large
+  }
+
+  score
+}
+
+// Works out the position's penalty afresh, for when the weights have changed.
+fn add_up_penalty(penalties: [Penalty], position: Position) -> i128 {
+  proved require position.violations.size == penalties.size
+  proved require position.violations.sum() <= u64.max_value()
+
+  claim result == total_penalty(penalties, position.violations)
+
+  var total = i128(0)
+  for i, violation in position.violations {
+    if violation > 0 { total += i128(penalties[i].weight) * violation }
+  }
+
+  total
+}
+
+// The claims above are written in terms of these definitions, which are never compiled.
+
+pub spec fn Tuner.has_position(self) -> Bool { @position.cost is not none }
+
+// The position's violations, one for each constraint.
+pub spec fn Tuner.full_list(self) -> [Int] { @position.violations }
+
+pub spec fn Tuner.is_at(self, cost: Int, full_list: [Int]) -> Bool {
+  @position.cost is some(present) and present == cost and @position.violations == full_list
+}
+
+// Whether a list of pairs is accepted, where `full_list` is the position that it would lead to.
+spec fn Tuner.accepts(self, cost: Int, pairs: [Pair], full_list: [Int]) -> Bool {
+  are_sound(pairs, @penalties.size) and @can_score(cost, full_list)
+}
+
+spec fn Tuner.is_first_refusal(
+  self,
+  refusal: Refusal,
+  cost: Int,
+  pairs: [Pair],
+  full_list: [Int],
+) -> Bool {
+  if are_sound(pairs, @penalties.size) {
+    refusal is :score_too_large and cost + total_penalty(@penalties, full_list) > Int.max_value()
+  } else {
+    @is_first_fault(refusal, pairs)
+  }
+}
+
+// Whether the refusal is for the first faulty pair, and for the first of that pair's faults.
+spec fn Tuner.is_first_fault(self, refusal: Refusal, pairs: [Pair]) -> Bool {
+  any at in 0..pairs.size {
+    are_sound(pairs[..at], @penalties.size)
+      and if not 0 <= pairs[at].0 < @penalties.size {
+        refusal is :no_such_constraint(named) and named == pairs[at].0
+      } else if any earlier in 0..at { pairs[earlier].0 == pairs[at].0 } {
+        refusal is :named_twice(named) and named == pairs[at].0
+      } else {
+        pairs[at].1 < 0 and refusal is :negative_violation(named) and named == pairs[at].0
+      }
+  }
+}
+
+spec fn penalty_of_pairs(penalties: [Penalty], pairs: [Pair]) -> Int {
+  pairs.sum(pair => if 0 <= pair.0 < penalties.size {
+    penalties[pair.0].weight * pair.1
+  } else {
+    0
+  })
+}

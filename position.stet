@@ -1,0 +1,93 @@
+// The cost and violations of the candidate that a search is at.
+
+import ./index_set { IndexSet }
+
+// A constraint and its violation.
+pub type Pair = (Int, Int)
+
+// Its lists are made when the search starts, so that no later call has to fill them.
+internal type Position {
+  // This is none until the position is set.
+  internal readonly cost: Int? = none,
+  // There is one for each constraint.
+  internal readonly violations: List<Int>,
+  internal readonly broken_count: Int = 0,
+  broken: IndexSet,
+}
+  claim @broken.limit == @violations.size
+    and every i, violation in @violations { violation >= 0 and @broken.has(i) == (violation > 0) }
+  claim @broken_count == @violations.count(violation => violation > 0)
+
+Position is Equal
+
+internal fn Position.new(constraint_count: Size) -> Position {
+  Position { violations: List.filled(constraint_count, 0), broken: IndexSet.new(constraint_count) }
+}
+
+// Returns the constraints that are broken, in increasing order.
+internal fn Position.broken_constraints(self) -> List<Int> {
+  claim lists_broken(result, @violations)
+
+  @broken.list()
+}
+
+internal fn Position.mend_all(edit self) {
+  claim @violations == all_satisfied(old @violations.size)
+
+  for constraint in @broken_constraints() { @set_violation(constraint, 0) }
+}
+
+internal fn Position.move(edit self, cost: Int, pairs: [Pair]) {
+  proved require are_sound(pairs, @violations.size)
+
+  claim @cost == cost and @violations == with_pairs(old @violations, pairs)
+
+  @cost = cost
+  for (constraint, violation) in pairs { @set_violation(constraint, violation) }
+}
+
+fn Position.set_violation(edit self, constraint: Int, violation: Int) {
+  proved require 0 <= constraint < @violations.size and violation >= 0
+
+  claim @violations == (old @violations).with_item_at(constraint, violation) and @cost == old @cost
+
+  is_broken = violation > 0
+  if is_broken != (@violations[constraint] > 0) {
+    @broken.set(constraint, is_broken)
+    @broken_count += if is_broken { 1 } else { -1 }
+  }
+
+  @violations[constraint] = violation
+}
+
+// The claims are written in terms of these definitions, which are never compiled.
+
+internal spec fn all_satisfied(constraint_count: Int) -> [Int] {
+  range_list(0, constraint_count).map(_ => 0)
+}
+
+// Whether each pair names a different constraint that exists, and has no negative violation.
+internal spec fn are_sound(pairs: [Pair], constraint_count: Int) -> Bool {
+  (every pair in pairs { 0 <= pair.0 < constraint_count and pair.1 >= 0 })
+    and every i in 0..pairs.size {
+      every j in 0..i { pairs[j].0 != pairs[i].0 }
+    }
+}
+
+// The full list in which each pair's constraint has the pair's violation, and the rest keep theirs.
+internal spec fn with_pairs(violations: [Int], pairs: [Pair]) -> [Int] {
+  claim result.size == violations.size
+
+  last = pairs.last() else return violations
+  before = with_pairs(violations, pairs[..pairs.size - 1])
+  if 0 <= last.0 < before.size { before.with_item_at(last.0, last.1) } else { before }
+}
+
+// Whether these are just the constraints that the full list breaks, in increasing order.
+internal spec fn lists_broken(constraints: [Int], violations: [Int]) -> Bool {
+  (every i in 1..constraints.size { constraints[i - 1] < constraints[i] })
+    and (every constraint in constraints {
+      0 <= constraint < violations.size and violations[constraint] > 0
+    })
+    and every constraint, violation in violations { violation == 0 or constraints.has(constraint) }
+}
