@@ -23,6 +23,46 @@ pub fn Tuner.set_position(edit self, cost: Int, pairs: [Pair]) -> Int fails Refu
   score
 }
 
+// Returns the score that the position would have after a move, and changes nothing. A move gives
+// the new cost and the new violations. The constraints that its pairs don't name keep theirs.
+pub fn Tuner.try_move(self, cost: Int, pairs: [Pair]) -> Int fails Refusal {
+  spec full_list = with_pairs(@full_list(), pairs)
+
+  claim never panics
+  claim succeeds == (@has_position() and @accepts(cost, pairs, full_list))
+  claim if fails refusal { @is_first_refusal_of_move(refusal, cost, pairs) }
+  claim if succeeds { result == cost + total_penalty(@penalties, full_list) }
+
+  @check_position()
+  @check_pairs(pairs)
+
+  // The old violations all come off first, so that only the finished position can be too large.
+  var kept = @position_penalty
+  for (constraint, _) in pairs {
+    kept -= i128(@penalties[constraint].weight) * @position.violations[constraint]
+  }
+
+  @add_penalties(kept + cost, pairs)
+}
+
+// Makes a move, and returns the position's new score. This counts nothing.
+pub fn Tuner.make_move(edit self, cost: Int, pairs: [Pair]) -> Int fails Refusal {
+  spec full_list = with_pairs((old self).full_list(), pairs)
+
+  claim never panics
+  claim succeeds == ((old self).has_position() and (old self).accepts(cost, pairs, full_list))
+  claim if fails refusal { (old self).is_first_refusal_of_move(refusal, cost, pairs) }
+  claim if fails { identical(self, old self) }
+  claim if succeeds {
+    result == cost + total_penalty(@penalties, full_list) and @is_at(cost, full_list)
+  }
+
+  score = @try_move(cost, pairs)
+  @position.move(cost, pairs)
+  @position_penalty = i128(score) - cost
+  score
+}
+
 pub fn Tuner.position_cost(self) -> Int fails Refusal {
   claim never panics
   claim if @has_position() { succeeds and @is_at(result, @full_list()) } else { fails :no_position }
@@ -163,6 +203,14 @@ spec fn Tuner.is_first_refusal(
     refusal is :score_too_large and cost + total_penalty(@penalties, full_list) > Int.max_value()
   } else {
     @is_first_fault(refusal, pairs)
+  }
+}
+
+spec fn Tuner.is_first_refusal_of_move(self, refusal: Refusal, cost: Int, pairs: [Pair]) -> Bool {
+  if @has_position() {
+    @is_first_refusal(refusal, cost, pairs, with_pairs(@full_list(), pairs))
+  } else {
+    refusal is :no_position
   }
 }
 

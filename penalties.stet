@@ -93,7 +93,7 @@ pub type Tuner<Candidate: Owned + Copy> {
   claim @position_penalty == total_penalty(@penalties, @position.violations)
   // The score fitted in an Int at the last move, so no weights can make it overflow an i128.
   claim @position.violations.sum() <= u64.max_value()
-  claim every pub method except [set_position] { identical(@position, old @position) }
+  claim every pub method except [set_position, make_move] { identical(@position, old @position) }
   claim every each in @penalties { @reports.includes(each.breaks) }
   // Each dry round took a report that broke a constraint, so the count can't overflow.
   claim @dry_rounds >= 0 and if @round_so_far is :dry { not @penalties.is_empty() }

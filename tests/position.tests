@@ -1,6 +1,6 @@
 // Follows a search move by move, as a user does.
 
-import penalties { Constraint, Pair, Refusal, Tuner }
+import penalties { Constraint, Pair, Refusal, Tally, Tuner }
 
 const a = 0
 const b = 1
@@ -10,13 +10,19 @@ fn three_constraints() -> Tuner<Text> { Tuner.new(List.filled(3, Constraint {}))
 
 fn weights(tuner: Tuner<Text>) -> List<Int> { tuner.penalties.map(each => Int(each.weight)) }
 
-test "a new search has no position to read" {
-  tuner = three_constraints()
+test "a new search has no position to read or to move from" {
+  var tuner = three_constraints()
   expect tuner.position_cost() fails :no_position
   expect tuner.position_score() fails :no_position
   expect tuner.violation(each(a, 3)) fails :no_position
   expect tuner.broken_count() fails :no_position
   expect tuner.broken_constraints() fails :no_position
+  for constraint in [a, 3] {
+    expect tuner.try_move(0, [(constraint, 1)]) fails :no_position
+    expect tuner.make_move(0, [(constraint, 1)]) fails :no_position
+  }
+
+  expect tuner == three_constraints()
 }
 
 test "a position can be read back, and replaces any earlier one" {
@@ -31,6 +37,32 @@ test "a position can be read back, and replaces any earlier one" {
 
   expect tuner.set_position(-7, []) == -7
   expect tuner.broken_count() == 0 and tuner.broken_constraints().is_empty()
+}
+
+test "a move is tried or made from the position, and counts nothing" {
+  var tuner = three_constraints()
+  expect tuner.set_position(50, [(c, 1), (a, 2), (b, 0)]) == 350
+  expect tuner.broken_constraints() == [a, c]
+  expect tuner.try_move(70, [(a, 0), (b, 3)]) == 470 and tuner.position_score() == 350
+
+  expect tuner.make_move(70, [(a, 0), (b, 3)]) == 470
+  expect tuner.broken_count() == 2 and tuner.broken_constraints() == [b, c]
+  expect tuner.violation(c) == 1
+  expect tuner.make_move(-5, []) == 395
+  expect tuner.set_position(9, [(a, 1)]) == 109 and tuner.broken_constraints() == [a]
+
+  tallies = tuner.tallies(each(a, b, c))
+  expect [tallies.round, tallies.dead_ends, tallies.overall] == [Tally {}; 3]
+  expect tuner.best is none
+}
+
+test "tuners at the same position are equal, however they got there" {
+  var direct = three_constraints(), roundabout = three_constraints()
+  _ = direct.set_position(5, [(a, 1), (c, 2)])
+  _ = roundabout.set_position(9, [(c, 7), (b, 1)])
+  expect roundabout != direct
+  _ = roundabout.make_move(5, [(c, 2), (b, 0), (a, 1)])
+  expect roundabout == direct
 }
 
 // Each list of pairs is refused for its first fault.
@@ -54,6 +86,8 @@ test "a faulty list is refused, and changes nothing" {
   _ = tuner.set_position(50, [(a, 2)])
   before = tuner
   expect tuner.set_position(0, pairs) fails refusal
+  expect tuner.try_move(0, pairs) fails refusal
+  expect tuner.make_move(0, pairs) fails refusal
   expect tuner.position_score() == 250 and tuner.broken_constraints() == [a] and tuner == before
 }
 
@@ -62,6 +96,22 @@ test "a position is refused only if its score doesn't fit in an Int" {
   var tuner = Tuner<Text>.new(List.filled(3, Constraint { start_weight: 1 }))
   expect tuner.set_position(lowest, [(a, largest), (b, largest), (c, 1)]) == largest
   expect tuner.set_position(lowest, [(a, largest), (b, largest), (c, 2)]) fails :score_too_large
+}
+
+test "a move can leave the largest position that any weights can give" {
+  (lowest, largest) = (Int.min_value(), Int.max_value())
+  steep = Constraint { start_weight: 1, max_weight: largest, step_percent: u32.max_value() }
+  var tuner = Tuner<Text>.new(List.filled(3, steep))
+  _ = tuner.set_position(lowest, [(a, largest), (b, largest), (c, 1)])
+  for _ in 0..3 {
+    _ = tuner.report("elsewhere", lowest, [1, 1, 1], is_dead_end: true)
+    _ = tuner.end_round()
+  }
+
+  expect weights(tuner) == [largest; 3]
+  expect tuner.try_move(each(lowest, largest), []) fails :score_too_large
+  expect tuner.try_move(largest, [(c, largest), (a, largest)]) fails :score_too_large
+  expect tuner.make_move(lowest, [(c, 2), (a, 0), (b, 0)]) == largest - 1
 }
 
 test "full lists leave the position alone, and its score follows the weights" {
