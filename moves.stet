@@ -63,6 +63,45 @@ pub fn Tuner.make_move(edit self, cost: Int, pairs: [Pair]) -> Int fails Refusal
   score
 }
 
+// Does just what `report` would with the position's cost and its full list.
+pub fn Tuner.report_position(edit self, candidate: Candidate, is_dead_end: Bool) -> Outcome
+    fails Refusal {
+  spec full_list = (old self).full_list()
+  spec own_cost = old @position.cost else 0
+  spec is_better = breaks_nothing(full_list)
+    and if old @best is some(best) { own_cost < best.cost } else { true }
+
+  claim succeeds == ((old self).has_position() and (old self).can_score(own_cost, full_list))
+  claim if fails refusal {
+    if (old self).has_position() { refusal is :score_too_large } else { refusal is :no_position }
+  }
+
+  claim if fails { identical(self, old self) }
+  claim if succeeds {
+    result.score == own_cost + total_penalty(old @penalties, full_list)
+      and result.is_new_best == is_better
+  }
+
+  claim if succeeds and is_better {
+    @best is some(best) and identical(best.candidate, candidate) and best.cost == own_cost
+  } else {
+    identical(@best, old @best)
+  }
+
+  claim if succeeds {
+    every i, violation in full_list {
+      @tallies(i).has_recorded((old self).tallies(i), violation == 0, is_dead_end)
+    }
+  }
+
+  // Scoring comes first, so that a report that's refused changes nothing.
+  score = @position_score()
+  broken = @position.broken_constraints()
+  is_new_best = @count_report(candidate, @position_cost(), broken.is_empty(), is_dead_end)
+  for constraint in broken { @penalties[constraint].record_break(is_dead_end) }
+  Outcome { score, is_new_best }
+}
+
 pub fn Tuner.position_cost(self) -> Int fails Refusal {
   claim never panics
   claim if @has_position() { succeeds and @is_at(result, @full_list()) } else { fails :no_position }

@@ -98,7 +98,12 @@ pub type Tuner<Candidate: Owned + Copy> {
   // Each dry round took a report that broke a constraint, so the count can't overflow.
   claim @dry_rounds >= 0 and if @round_so_far is :dry { not @penalties.is_empty() }
   claim @dry_rounds + (if @round_so_far is :dry { 1 } else { 0 }) <= @reports.overall
-  claim every pub method except [report] { identical(@best, old @best) }
+  claim every pub method except [report, report_position] { identical(@best, old @best) }
+  claim every pub method except [report, report_position, end_round] {
+    identical(@penalties, old @penalties)
+      and @reports == old @reports
+      and @round_so_far == old @round_so_far
+  }
   // The settings stay as they were given, and weights change only when a round ends.
   claim every pub method { @patience == old @patience }
   claim every pub method {
@@ -218,17 +223,32 @@ pub fn Tuner.report(
 
   // Scoring comes first, so that a report that's refused changes nothing.
   score = @score(cost, violations)
-  @reports.add(is_dead_end)
+  is_valid = violations.all(violation => violation == 0)
+  is_new_best = @count_report(candidate, cost, is_valid, is_dead_end)
   for i, violation in violations {
     if violation > 0 { @penalties[i].record_break(is_dead_end) }
   }
 
-  is_valid = violations.all(violation => violation == 0)
+  Outcome { score, is_new_best }
+}
+
+// Does the part of a report that isn't about any one constraint, and returns whether the candidate
+// is the new best.
+fn Tuner.count_report(
+  edit self,
+  candidate: Candidate,
+  cost: Int,
+  is_valid: Bool,
+  is_dead_end: Bool,
+) -> Bool {
+  proved require is_valid or not @penalties.is_empty()
+
+  @reports.add(is_dead_end)
   @round_so_far = if is_valid or @round_so_far is :had_valid { :had_valid } else { :dry }
 
   is_new_best = is_valid and @is_cheaper_than_best(cost)
   if is_new_best { @best = Best { candidate, cost } }
-  Outcome { score, is_new_best }
+  is_new_best
 }
 
 fn Tuner.is_cheaper_than_best(self, cost: Int) -> Bool {

@@ -1,6 +1,6 @@
 // Follows a search move by move, as a user does.
 
-import penalties { Constraint, Pair, Refusal, Tally, Tuner }
+import penalties { Best, Constraint, Outcome, Pair, Refusal, Tally, Tuner }
 
 const a = 0
 const b = 1
@@ -10,13 +10,14 @@ fn three_constraints() -> Tuner<Text> { Tuner.new(List.filled(3, Constraint {}))
 
 fn weights(tuner: Tuner<Text>) -> List<Int> { tuner.penalties.map(each => Int(each.weight)) }
 
-test "a new search has no position to read or to move from" {
+test "a new search has no position to read, report or move from" {
   var tuner = three_constraints()
   expect tuner.position_cost() fails :no_position
   expect tuner.position_score() fails :no_position
   expect tuner.violation(each(a, 3)) fails :no_position
   expect tuner.broken_count() fails :no_position
   expect tuner.broken_constraints() fails :no_position
+  expect tuner.report_position("nowhere", is_dead_end: true) fails :no_position
   for constraint in [a, 3] {
     expect tuner.try_move(0, [(constraint, 1)]) fails :no_position
     expect tuner.make_move(0, [(constraint, 1)]) fails :no_position
@@ -123,4 +124,82 @@ test "full lists leave the position alone, and its score follows the weights" {
 
   _ = tuner.end_round()
   expect weights(tuner) == [83, 120, 120] and tuner.position_score() == 216
+}
+
+test "the position lasts across rounds, and moves use the new weights" {
+  var tuner = three_constraints()
+  _ = tuner.set_position(50, [(a, 2), (c, 1)])
+  expect tuner.report_position("stuck", is_dead_end: true)
+    == Outcome { score: 350, is_new_best: false }
+  _ = tuner.end_round()
+  expect weights(tuner) == [120, 83, 120] and tuner.position_score() == 410
+  expect tuner.try_move(70, [(a, 0), (b, 3)]) == 439
+}
+
+test "reports of the position mix with full lists, even within a round" {
+  var tuner = three_constraints()
+  _ = tuner.set_position(40, [(a, 1)])
+  _ = tuner.report_position("broken", is_dead_end: false)
+  expect tuner.make_move(30, [(a, 0)]) == 30 and tuner.best is none
+
+  _ = tuner.make_move(60, [])
+  expect tuner.report_position("p", is_dead_end: true) == Outcome { score: 60, is_new_best: true }
+  _ = tuner.report("elsewhere", 10, [0, 2, 0], is_dead_end: true)
+  expect tuner.position_score() == 60
+  expect not tuner.report_position("q", is_dead_end: false).is_new_best
+  expect tuner.best == Best<Text> { candidate: "p", cost: 60 }
+
+  for (constraint, in_round, at_dead_ends) in [(a, 3, 2), (b, 3, 1), (c, 4, 2)] {
+    expect tuner.tallies(constraint).round == Tally { satisfied: in_round, total: 4 }
+    expect tuner.tallies(constraint).dead_ends == Tally { satisfied: at_dead_ends, total: 2 }
+  }
+
+  _ = tuner.end_round()
+  expect weights(tuner) == [83, 100, 83]
+}
+
+test "a position stays when a round makes its score too large, and can be moved from" {
+  huge = 90_000_000_000_000_000
+  var tuner = three_constraints()
+  expect tuner.set_position(0, [(a, huge)]) == 100 * huge
+  expect tuner.try_move(0, [(b, huge)]) fails :score_too_large
+  expect tuner.try_move(0, [(b, huge), (a, 0)]) == 100 * huge
+  _ = tuner.report_position("stuck", is_dead_end: true)
+  _ = tuner.end_round()
+  expect weights(tuner) == [120, 83, 83]
+
+  before = tuner
+  expect tuner.position_score() fails :score_too_large
+  expect tuner.report_position("stuck", is_dead_end: true) fails :score_too_large
+  expect tuner == before and tuner.violation(a) == huge and tuner.position_cost() == 0
+  expect tuner.broken_count() == 1 and tuner.broken_constraints() == [a]
+  expect tuner.make_move(0, [(a, 1)]) == 120
+  expect tuner.tallies(each(a, b, c)).overall.total == 1
+}
+
+test "only a report of a valid position ends the dry rounds, and a move to one doesn't" {
+  var tuner = three_constraints()
+  _ = tuner.set_position(0, [(a, 1)])
+  for _ in 0..6 {
+    _ = tuner.report_position("stuck", is_dead_end: true)
+    _ = tuner.end_round()
+  }
+
+  expect weights(tuner) == [300, 47, 47] and tuner.dry_rounds == 6
+  expect tuner.position_score() == 300
+
+  _ = tuner.make_move(7, [(a, 0)])
+  before = tuner
+  expect tuner.end_round().is_empty() and tuner == before and tuner.dry_rounds == 6
+
+  _ = tuner.report_position("valid", is_dead_end: true)
+  _ = tuner.end_round()
+  expect weights(tuner) == [250, 39, 39] and tuner.dry_rounds == 0 and tuner.best?.cost == 7
+}
+
+test "with no constraints, a position is just a cost" {
+  var tuner = Tuner<Text>.new([])
+  expect tuner.set_position(4, []) == 4 and tuner.make_move(3, []) == 3
+  expect tuner.report_position("only", is_dead_end: true) == Outcome { score: 3, is_new_best: true }
+  expect tuner.try_move(0, [(0, 0)]) fails :no_such_constraint(0)
 }
