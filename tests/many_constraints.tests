@@ -1,12 +1,12 @@
 // Pins the figures that README.md gives for searches that have to satisfy many constraints at once.
-// Both end a round at each dead end, and work out what a move gains from the weights, since scoring
-// every move would be slow.
+// Both try every move from the position, make the best, and end a round at each dead end.
 
-import penalties { Constraint, Tuner }
+import penalties { Constraint, Pair, Tuner }
 import random
 
-// Giving an item a place, such as a job its workshop or an exam its slot.
-data Move { item: Int, place: Int }
+// Giving an item a place, such as a job its workshop or an exam its slot, and the cost and the
+// violations that would follow.
+data Move { item: Int, place: Int, cost: Int, pairs: List<Pair> }
 
 // How many rounds ended at a valid candidate, and the cost of the best one that was seen.
 data Found { valid_rounds: Int, best_cost: Int? }
@@ -29,40 +29,40 @@ fn share_jobs(constraint: Constraint, rounds: Int) -> Found {
 
   var tuner = Tuner<List<Int>>.new(List.filled(workshop_count, constraint))
   var plan = List.filled(job_count, 0), valid_rounds = 0
-  for _ in 0..rounds {
-    loop {
-      var excess = available.map(hours => -hours), cost = 0
-      for job, workshop in plan {
-        excess[workshop] += jobs[job].hours
-        cost += jobs[job].prices[workshop]
-      }
 
-      overtime = excess.map(hours => max(hours, 0))
-      move = best_job_move(tuner, jobs, plan, excess)
-      _ = tuner.report(plan, cost, overtime, is_dead_end: move is none)
-      if move is some(better) {
-        plan[better.item] = better.place
-      } else {
-        if overtime.sum() == 0 { valid_rounds += 1 }
-        break
-      }
+  // Every job starts in the first workshop.
+  overtime = jobs.sum(job => job.hours) - available[0]
+  _ = tuner.set_position(jobs.sum(job => job.prices[0]), [(0, overtime)])
+  for _ in 0..rounds {
+    while best_job_move(tuner, jobs, available, plan) is some(move) {
+      _ = tuner.report_position(plan, is_dead_end: false)
+      _ = tuner.make_move(move.cost, move.pairs)
+      plan[move.item] = move.place
     }
 
+    _ = tuner.report_position(plan, is_dead_end: true)
+    if tuner.broken_count() == 0 { valid_rounds += 1 }
     _ = tuner.end_round()
   }
 
   Found { valid_rounds, best_cost: tuner.best?.cost }
 }
 
-fn best_job_move(tuner: Tuner<List<Int>>, jobs: [Job], plan: [Int], excess: [Int]) -> Move? {
-  var best: Move? = none, best_gain = 0
+fn best_job_move(tuner: Tuner<List<Int>>, jobs: [Job], available: [Int], plan: [Int]) -> Move? {
+  var excess = available.map(hours => -hours)
+  for job, workshop in plan { excess[workshop] += jobs[job].hours }
+
+  var best: Move? = none, best_score = tuner.position_score()
   for item, from in plan {
     job = jobs[item]
-    saved = job.prices[from] + tuner.penalties[from].weight * excess[from].clamp(0, job.hours)
     for place, price in job.prices {
-      added_overtime = (excess[place] + job.hours).clamp(0, job.hours)
-      gain = saved - price - tuner.penalties[place].weight * added_overtime
-      if place != from and gain > best_gain { (best, best_gain) = (Move { item, place }, gain) }
+      if place == from { continue }
+      cost = tuner.position_cost() - job.prices[from] + price
+      pairs = [(from, max(excess[from] - job.hours, 0)), (place, max(excess[place] + job.hours, 0))]
+      score = tuner.try_move(cost, pairs)
+      if score < best_score {
+        (best, best_score) = (Move { item, place, cost, pairs }, score)
+      }
     }
   }
 
@@ -86,6 +86,9 @@ const exam_count = 60
 const slot_count = 6
 const clash_count = 340
 
+// A constraint that keeps an exam apart from another.
+data Clash { constraint: Int, other: Int }
+
 // A valid timetable exists, since two exams never clash if their numbers leave the same remainder
 // by the number of slots. Later slots cost more.
 fn timetable_exams(constraint: Constraint, rounds: Int) -> Found {
@@ -95,29 +98,30 @@ fn timetable_exams(constraint: Constraint, rounds: Int) -> Found {
     if a < b and a % slot_count != b % slot_count { pairs.add((a, b)) }
   }
 
-  clashes = pairs.keys()
+  var clashes = List.filled(exam_count, List<Clash>())
+  for index, (a, b) in pairs.keys() {
+    clashes[a].push(Clash { constraint: index, other: b })
+    clashes[b].push(Clash { constraint: index, other: a })
+  }
+
   prices = List.filled_by(exam_count, _ => {
     List.filled_by(slot_count, slot => 100 * slot + rng.below(100))
   })
 
   var tuner = Tuner<List<Int>>.new(List.filled(clash_count, constraint))
   var slots = List.filled(exam_count, 0), valid_rounds = 0
-  for _ in 0..rounds {
-    loop {
-      var cost = 0
-      for exam, slot in slots { cost += prices[exam][slot] }
 
-      violations = clashes.map(((a, b)) => if slots[a] == slots[b] { 1 } else { 0 })
-      move = best_exam_move(tuner, clashes, prices, slots)
-      _ = tuner.report(slots, cost, violations, is_dead_end: move is none)
-      if move is some(better) {
-        slots[better.item] = better.place
-      } else {
-        if violations.sum() == 0 { valid_rounds += 1 }
-        break
-      }
+  // Every exam starts in the first slot, which breaks every constraint.
+  _ = tuner.set_position(prices.sum(row => row[0]), List.filled_by(clash_count, i => (i, 1)))
+  for _ in 0..rounds {
+    while best_exam_move(tuner, clashes, prices, slots) is some(move) {
+      _ = tuner.report_position(slots, is_dead_end: false)
+      _ = tuner.make_move(move.cost, move.pairs)
+      slots[move.item] = move.place
     }
 
+    _ = tuner.report_position(slots, is_dead_end: true)
+    if tuner.broken_count() == 0 { valid_rounds += 1 }
     _ = tuner.end_round()
   }
 
@@ -126,22 +130,19 @@ fn timetable_exams(constraint: Constraint, rounds: Int) -> Found {
 
 fn best_exam_move(
   tuner: Tuner<List<Int>>,
-  clashes: [(Int, Int)],
+  clashes: [List<Clash>],
   prices: [List<Int>],
   slots: [Int],
 ) -> Move? {
-  // What each exam would add to the score in each slot, if the others stayed where they are.
-  var scores = copy prices
-  for clash, (a, b) in clashes {
-    scores[a][slots[b]] += tuner.penalties[clash].weight
-    scores[b][slots[a]] += tuner.penalties[clash].weight
-  }
-
-  var best: Move? = none, best_gain = 0
+  var best: Move? = none, best_score = tuner.position_score()
   for item, from in slots {
-    for place, score in scores[item] {
-      gain = scores[item][from] - score
-      if gain > best_gain { (best, best_gain) = (Move { item, place }, gain) }
+    for place, price in prices[item] {
+      cost = tuner.position_cost() - prices[item][from] + price
+      pairs = clashes[item].map(clash => (clash.constraint, Int(slots[clash.other] == place)))
+      score = tuner.try_move(cost, pairs)
+      if score < best_score {
+        (best, best_score) = (Move { item, place, cost, pairs }, score)
+      }
     }
   }
 
