@@ -10,8 +10,7 @@ import masks
 // unless the word is 0. The bits after those are the indexes.
 internal type IndexSet { internal readonly limit: Size, words: List<u64> }
   claim @words.size == @limit / 63 + 1
-  claim every word in 1..@words.size { is_set(@words, word) == (@words[word] != 0) }
-  claim not is_set(@words, 0)
+  claim marks_words(@words) and not is_set(@words, 0)
   claim every bit in @words.size + @limit..@words.size * 64 { not is_set(@words, bit) }
 
 IndexSet is Equal
@@ -31,10 +30,36 @@ internal fn IndexSet.set(edit self, index: Size, is_member: Bool) {
 
   var bit = @words.size + index, is_marked = is_member
   while bit > 0 {
-    word = bit / 64
-    @words[word] = with_bit(@words[word], bit % 64, is_marked)
-    (bit, is_marked) = (word, @words[word] != 0)
+    invariant @limit == old @limit and @words.size == old @words.size and not is_set(@words, 0)
+    invariant if 0 <= bit < @words.size {
+      is_marked == (@words[bit] != 0) and is_set(@words, @words.size + index) == is_member
+    } else {
+      bit == @words.size + index and is_marked == is_member
+    }
+
+    invariant every word in 1..@words.size {
+      word == bit or is_set(@words, word) == (@words[word] != 0)
+    }
+
+    invariant every other in @words.size..@words.size * 64 {
+      other == @words.size + index or is_set(@words, other) == is_set(old @words, other)
+    }
+
+    set_bit(edit @words, bit, is_marked)
+    bit /= 64
+    is_marked = @words[bit] != 0
   }
+}
+
+fn set_bit(edit words: [u64], bit: Int, is_marked: Bool) {
+  proved require 0 <= bit < words.size * 64
+
+  claim every word in 0..words.size { word == bit / 64 or words[word] == old words[word] }
+  claim every other in 0..words.size * 64 {
+    is_set(words, other) == if other == bit { is_marked } else { is_set(old words, other) }
+  }
+
+  words[bit / 64] = with_bit(words[bit / 64], bit % 64, is_marked)
 }
 
 fn with_bit(word: u64, bit: masks.Lane64, is_marked: Bool) -> u64 {
@@ -48,24 +73,59 @@ fn with_bit(word: u64, bit: masks.Lane64, is_marked: Bool) -> u64 {
 
 // Returns the members in increasing order.
 internal fn IndexSet.list(self) -> List<Int> {
-  claim every i in 1..result.size { result[i - 1] < result[i] }
+  claim is_increasing(result)
   claim every index in result { 0 <= index < @limit and @has(index) }
   claim every index in 0..@limit { not @has(index) or result.has(index) }
 
   // Going breadth first finds the bits in increasing order, so the indexes come last.
   var found: List<Int> = [0], visited = 0
   while visited < found.size and found[visited] < @words.size {
-    word = found[visited]
-    var bits = @words[word]
-    while bits != 0 {
-      found.push(word * 64 + masks.first_set_bit(bits))
-      bits = masks.clear_first_set_bit(bits)
+    invariant 0 <= visited <= found.size and is_increasing(found) and found.has(0)
+    invariant every bit in found {
+      bit == 0 or (is_set(@words, bit) and visited > 0 and bit / 64 <= found[visited - 1])
     }
 
+    invariant every i in 0..visited {
+      found[i] < @words.size and has_bits_of(found, @words, found[i])
+    }
+
+    push_set_bits(edit found, @words, found[visited])
     visited += 1
   }
 
-  found[visited..].map(bit => bit - @words.size)
+  prove every i in visited..found.size { found[i] >= @words.size }
+  prove every bit in 0..@words.size * 64 { not is_set(@words, bit) or found.has(bit) } by {
+    reaches_bit(@words, found, bit)
+  }
+
+  indexes = found[visited..].map(bit => bit - @words.size)
+  prove every i in visited..found.size { indexes[i - visited] == found[i] - @words.size }
+  indexes
+}
+
+fn push_set_bits(edit found: List<Int>, words: [u64], word: Int) {
+  proved require 0 <= word < words.size and is_increasing(found)
+  proved require every bit in found { bit < word * 64 or (bit == 0 and not is_set(words, 0)) }
+
+  claim (old found).is_prefix_of(found) and is_increasing(found)
+  claim has_bits_of(found, words, word)
+  claim every i in old found.size..found.size { is_set(words, found[i]) and found[i] / 64 == word }
+
+  var bits = words[word]
+  spec var from = 0
+  while bits != 0 {
+    invariant 0 <= from <= 64 and (old found).is_prefix_of(found) and is_increasing(found)
+    invariant every k in 0..64 { has_bit(bits, k) == (k >= from and has_bit(words[word], k)) }
+    invariant every k in 0..from { not has_bit(words[word], k) or found.has(word * 64 + k) }
+    invariant every i in old found.size..found.size {
+      is_set(words, found[i]) and word * 64 <= found[i] < word * 64 + from
+    }
+
+    first = masks.first_set_bit(bits)
+    found.push(word * 64 + first)
+    bits = masks.clear_first_set_bit(bits)
+    spec from = first + 1
+  }
 }
 
 // The claims are written in terms of these definitions, which are never compiled.
@@ -74,4 +134,29 @@ internal spec fn IndexSet.has(self, index: Int) -> Bool { is_set(@words, @words.
 
 spec fn is_set(words: [u64], bit: Int) -> Bool {
   0 <= bit < words.size * 64 and has_bit(words[bit / 64], bit % 64)
+}
+
+spec fn marks_words(words: [u64]) -> Bool {
+  every word in 1..words.size { is_set(words, word) == (words[word] != 0) }
+}
+
+internal spec fn is_increasing(numbers: [Int]) -> Bool {
+  every later in 0..numbers.size {
+    every earlier in 0..later { numbers[earlier] < numbers[later] }
+  }
+}
+
+spec fn has_bits_of(found: [Int], words: [u64], word: Int) -> Bool {
+  every bit in word * 64..word * 64 + 64 { not is_set(words, bit) or found.has(bit) }
+}
+
+// A walk from the root that leaves no word unread finds every bit that's set.
+proof fn reaches_bit(words: [u64], found: [Int], bit: Int) {
+  require marks_words(words) and found.has(0)
+  require every word in found { word >= words.size or has_bits_of(found, words, word) }
+  decreases max(bit, 0)
+
+  claim not is_set(words, bit) or found.has(bit)
+
+  if bit > 0 { reaches_bit(words, found, bit / 64) }
 }

@@ -16,6 +16,8 @@ pub fn Tuner.set_position(edit self, cost: Int, pairs: [Pair]) -> Int fails Refu
   }
 
   @check_pairs(pairs)
+  proof position_adds_up(@penalties, pairs)
+  proof penalty_is_bounded(@penalties, full_list)
   score = @add_penalties(cost, pairs)
   @position.mend_all()
   @position.move(cost, pairs)
@@ -35,10 +37,17 @@ pub fn Tuner.try_move(self, cost: Int, pairs: [Pair]) -> Int fails Refusal {
 
   @check_position()
   @check_pairs(pairs)
+  proof penalty_is_bounded(@penalties, @full_list())
+  proof move_adds_up(@penalties, @full_list(), pairs)
+  proof replaced_is_part_of_total(@penalties, @full_list(), pairs)
 
   // The old violations all come off first, so that only the finished position can be too large.
   var kept = @position_penalty
-  for (constraint, _) in pairs {
+  for at, (constraint, _) in pairs {
+    invariant kept == @position_penalty - penalty_replaced(@penalties, @full_list(), pairs[..at])
+    invariant kept >= 0
+
+    proof replaced_is_part_of_total(@penalties, @full_list(), pairs[..at + 1])
     kept -= i128(@penalties[constraint].weight) * @position.violations[constraint]
   }
 
@@ -58,6 +67,7 @@ pub fn Tuner.make_move(edit self, cost: Int, pairs: [Pair]) -> Int fails Refusal
   }
 
   score = @try_move(cost, pairs)
+  proof penalty_is_bounded(@penalties, full_list)
   @position.move(cost, pairs)
   @position_penalty = i128(score) - cost
   score
@@ -98,7 +108,17 @@ pub fn Tuner.report_position(edit self, candidate: Candidate, is_dead_end: Bool)
   score = @position_score()
   broken = @position.broken_constraints()
   is_new_best = @count_report(candidate, @position_cost(), broken.is_empty(), is_dead_end)
-  for constraint in broken { @penalties[constraint].record_break(is_dead_end) }
+  spec counted = self
+  for at, constraint in broken {
+    invariant @penalties.size == counted.penalties.size
+    invariant every k, each in @penalties {
+      each.has_counted(counted.penalties[k], broken[..at].has(k), is_dead_end)
+    }
+
+    prove not broken[..at].has(constraint)
+    @penalties[constraint].record_break(is_dead_end)
+  }
+
   Outcome { score, is_new_best }
 }
 
@@ -120,6 +140,7 @@ pub fn Tuner.position_score(self) -> Int fails Refusal {
     fails :score_too_large
   }
 
+  proof penalty_is_bounded(@penalties, @full_list())
   Int.of(@position_penalty + @position_cost()) else fail :score_too_large
 }
 
@@ -176,7 +197,13 @@ fn Tuner.check_pairs(self, pairs: [Pair]) fails Refusal {
 
   var named = Set<Int>()
   named.reserve(pairs.size)
-  for (constraint, violation) in pairs {
+  for at, (constraint, violation) in pairs {
+    invariant are_sound(pairs[..at], @penalties.size)
+    invariant every i in 0..at { named.has(pairs[i].0) }
+    invariant every other in named {
+      any i in 0..at { pairs[i].0 == other }
+    }
+
     if not 0 <= constraint < @penalties.size { fail :no_such_constraint(constraint) }
     if not named.add(constraint) { fail :named_twice(constraint) }
     if violation < 0 { fail :negative_violation(constraint) }
@@ -191,8 +218,12 @@ fn Tuner.add_penalties(self, start: i128, pairs: [Pair]) -> Int fails Refusal {
   spec total = start + penalty_of_pairs(@penalties, pairs)
   claim if total <= Int.max_value() { succeeds and result == total } else { fails :score_too_large }
 
+  prove penalty_of_pairs(@penalties, pairs) >= 0
   var score = Int.of(start) else fail :score_too_large
-  for (constraint, violation) in pairs {
+  for at, (constraint, violation) in pairs {
+    invariant score == start + penalty_of_pairs(@penalties, pairs[..at])
+
+    prove penalty_of_pairs(@penalties, pairs[..at + 1]) <= penalty_of_pairs(@penalties, pairs)
     score =
       Int.of(i128(@penalties[constraint].weight) * violation + score) else fail :score_too_large
   }
@@ -209,6 +240,11 @@ fn add_up_penalty(penalties: [Penalty], position: Position) -> i128 {
 
   var total = i128(0)
   for i, violation in position.violations {
+    invariant total == total_penalty(penalties, position.violations[..i])
+    invariant 0 <= total <= Int.max_value() * position.violations[..i].sum()
+
+    prove position.violations[..i].sum() + violation <= u64.max_value()
+    prove penalties[i].weight * violation <= Int.max_value() * violation
     if violation > 0 { total += i128(penalties[i].weight) * violation }
   }
 

@@ -129,3 +129,18 @@ pub spec fn Penalty.is_within_a_step_of(self, other: Int) -> Bool {
   (@weight - 1) * 100 < other * (100 + @constraint.step_percent)
     and other * 100 < (@weight + 1) * (100 + @constraint.step_percent)
 }
+
+// Whether this is `before`, with one more break counted if the report broke it.
+internal spec fn Penalty.has_counted(
+  self,
+  before: Penalty,
+  is_broken: Bool,
+  is_dead_end: Bool,
+) -> Bool {
+  more = if is_broken { 1 } else { 0 }
+  @constraint == before.constraint
+    and @weight == before.weight
+    and @breaks.overall == before.breaks.overall + more
+    and @breaks.round == before.breaks.round + more
+    and @breaks.dead_ends == before.breaks.dead_ends + if is_dead_end { more } else { 0 }
+}

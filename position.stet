@@ -1,6 +1,6 @@
 // The cost and violations of the candidate that a search is at.
 
-import ./index_set { IndexSet }
+import ./index_set { IndexSet, is_increasing }
 
 // A constraint and its violation.
 pub type Pair = (Int, Int)
@@ -34,7 +34,13 @@ internal fn Position.broken_constraints(self) -> List<Int> {
 internal fn Position.mend_all(edit self) {
   claim @violations == all_satisfied(old @violations.size)
 
-  for constraint in @broken_constraints() { @set_violation(constraint, 0) }
+  broken = @broken_constraints()
+  for at, constraint in broken {
+    invariant @violations.size == old @violations.size
+    invariant every i, violation in @violations { violation == 0 or broken[at..].has(i) }
+
+    @set_violation(constraint, 0)
+  }
 }
 
 internal fn Position.move(edit self, cost: Int, pairs: [Pair]) {
@@ -83,9 +89,24 @@ internal spec fn with_pairs(violations: [Int], pairs: [Pair]) -> [Int] {
   if 0 <= last.0 < before.size { before.with_item_at(last.0, last.1) } else { before }
 }
 
+// This says the same without going through the pairs in order, so their order can't matter.
+internal proof fn pairs_replace_violations(violations: [Int], pairs: [Pair]) {
+  require are_sound(pairs, violations.size)
+  decreases pairs.size
+
+  claim every pair in pairs { with_pairs(violations, pairs)[pair.0] == pair.1 }
+  claim every i, violation in violations {
+    with_pairs(violations, pairs)[i] == violation or any pair in pairs { pair.0 == i }
+  }
+
+  if pairs.size > 0 {
+    pairs_replace_violations(violations, pairs[..pairs.size - 1])
+  }
+}
+
 // Whether these are just the constraints that the full list breaks, in increasing order.
 internal spec fn lists_broken(constraints: [Int], violations: [Int]) -> Bool {
-  (every i in 1..constraints.size { constraints[i - 1] < constraints[i] })
+  is_increasing(constraints)
     and (every constraint in constraints {
       0 <= constraint < violations.size and violations[constraint] > 0
     })

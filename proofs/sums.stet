@@ -1,0 +1,92 @@
+// Lemmas about how a score follows from its parts.
+
+part of penalties
+
+// What the constraints that the pairs name add to the full list's score.
+spec fn penalty_replaced(penalties: [Penalty], violations: [Int], pairs: [Pair]) -> Int {
+  pairs.sum(pair => if 0 <= pair.0 < min(penalties.size, violations.size) {
+    penalties[pair.0].weight * violations[pair.0]
+  } else {
+    0
+  })
+}
+
+spec fn is_full_list(penalties: [Penalty], violations: [Int]) -> Bool {
+  violations.size == penalties.size and every violation in violations { violation >= 0 }
+}
+
+proof fn penalty_is_bounded(penalties: [Penalty], violations: [Int]) {
+  require is_full_list(penalties, violations)
+  decreases violations.size
+
+  claim 0 <= violations.sum() <= total_penalty(penalties, violations)
+  claim total_penalty(penalties, violations) <= Int.max_value() * violations.sum()
+
+  if violations.size > 0 {
+    last = violations.size - 1
+    penalty_is_bounded(penalties[..last], violations[..last])
+    prove violations[last]
+      <= penalties[last].weight * violations[last]
+      <= Int.max_value() * violations[last]
+    prove total_penalty(penalties, violations)
+      == total_penalty(penalties[..last], violations[..last])
+        + penalties[last].weight * violations[last]
+  }
+}
+
+proof fn one_violation_changes(penalties: [Penalty], violations: [Int], at: Int, violation: Int) {
+  require 0 <= at < violations.size and violations.size == penalties.size
+
+  claim total_penalty(penalties, violations.with_item_at(at, violation))
+    == total_penalty(penalties, violations)
+      - penalties[at].weight * violations[at]
+      + penalties[at].weight * violation
+}
+
+proof fn move_adds_up(penalties: [Penalty], violations: [Int], pairs: [Pair]) {
+  require is_full_list(penalties, violations) and are_sound(pairs, penalties.size)
+  decreases pairs.size
+
+  claim is_full_list(penalties, with_pairs(violations, pairs))
+  claim total_penalty(penalties, with_pairs(violations, pairs))
+    == total_penalty(penalties, violations)
+      - penalty_replaced(penalties, violations, pairs)
+      + penalty_of_pairs(penalties, pairs)
+
+  if pairs.last() is some(last) {
+    rest = pairs[..pairs.size - 1]
+    move_adds_up(penalties, violations, rest)
+    pairs_replace_violations(violations, rest)
+    prove with_pairs(violations, rest)[last.0] == violations[last.0]
+    one_violation_changes(penalties, with_pairs(violations, rest), last.0, last.1)
+  }
+}
+
+proof fn replaced_is_part_of_total(penalties: [Penalty], violations: [Int], pairs: [Pair]) {
+  require is_full_list(penalties, violations) and are_sound(pairs, penalties.size)
+  decreases pairs.size
+
+  claim 0 <= penalty_replaced(penalties, violations, pairs) <= total_penalty(penalties, violations)
+
+  penalty_is_bounded(penalties, violations)
+  if pairs.last() is some(last) {
+    rest = pairs[..pairs.size - 1]
+    mended = violations.with_item_at(last.0, 0)
+    replaced_is_part_of_total(penalties, mended, rest)
+    one_violation_changes(penalties, violations, last.0, 0)
+    prove every pair in rest { mended[pair.0] == violations[pair.0] }
+    prove penalty_replaced(penalties, mended, rest) == penalty_replaced(penalties, violations, rest)
+  }
+}
+
+proof fn position_adds_up(penalties: [Penalty], pairs: [Pair]) {
+  require are_sound(pairs, penalties.size)
+
+  spec full_list = with_pairs(all_satisfied(penalties.size), pairs)
+  claim is_full_list(penalties, full_list)
+  claim total_penalty(penalties, full_list) == penalty_of_pairs(penalties, pairs)
+
+  move_adds_up(penalties, all_satisfied(penalties.size), pairs)
+  replaced_is_part_of_total(penalties, all_satisfied(penalties.size), pairs)
+  prove total_penalty(penalties, all_satisfied(penalties.size)) == 0
+}
