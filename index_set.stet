@@ -73,6 +73,7 @@ fn with_bit(word: u64, bit: masks.Lane64, is_marked: Bool) -> u64 {
 
 // Returns the members in increasing order.
 internal fn IndexSet.list(self) -> List<Int> {
+  claim terminates
   claim is_increasing(result)
   claim every index in result { 0 <= index < @limit and @has(index) }
   claim every index in 0..@limit { not @has(index) or result.has(index) }
@@ -80,7 +81,9 @@ internal fn IndexSet.list(self) -> List<Int> {
   // Going breadth first finds the bits in increasing order, so the indexes come last.
   var found: List<Int> = [0], visited = 0
   while visited < found.size and found[visited] < @words.size {
+    decreases @words.size - visited
     invariant 0 <= visited <= found.size and is_increasing(found) and found.has(0)
+    invariant visited == 0 or found[visited - 1] >= visited - 1
     invariant every bit in found {
       bit == 0 or (is_set(@words, bit) and visited > 0 and bit / 64 <= found[visited - 1])
     }

@@ -98,9 +98,18 @@ pub fn Tuner.report_position(edit self, candidate: Candidate, is_dead_end: Bool)
     identical(@best, old @best)
   }
 
+  claim if succeeds { @reports.is_one_more_than(old @reports, is_dead_end) }
   claim if succeeds {
     every i, violation in full_list {
       @tallies(i).has_recorded((old self).tallies(i), violation == 0, is_dead_end)
+    }
+  }
+
+  claim if succeeds {
+    if breaks_nothing(full_list) or old @round_so_far == :had_valid {
+      @round_so_far is :had_valid
+    } else {
+      @round_so_far is :dry
     }
   }
 
@@ -177,6 +186,7 @@ pub fn Tuner.broken_count(self) -> Int fails Refusal {
 // Returns the constraints that the position breaks, in increasing order.
 pub fn Tuner.broken_constraints(self) -> List<Int> fails Refusal {
   claim never panics
+  claim terminates
   claim if @has_position() {
     succeeds and lists_broken(result, @full_list())
   } else {

@@ -209,6 +209,7 @@ pub fn Tuner.report(
   }
 
   claim @penalties.size == old @penalties.size
+  claim if succeeds { @reports.is_one_more_than(old @reports, is_dead_end) }
   claim if succeeds {
     every i, violation in violations {
       @tallies(i).has_recorded((old self).tallies(i), violation == 0, is_dead_end)

@@ -137,10 +137,11 @@ internal spec fn Penalty.has_counted(
   is_broken: Bool,
   is_dead_end: Bool,
 ) -> Bool {
-  more = if is_broken { 1 } else { 0 }
   @constraint == before.constraint
     and @weight == before.weight
-    and @breaks.overall == before.breaks.overall + more
-    and @breaks.round == before.breaks.round + more
-    and @breaks.dead_ends == before.breaks.dead_ends + if is_dead_end { more } else { 0 }
+    and if is_broken {
+      @breaks.is_one_more_than(before.breaks, is_dead_end)
+    } else {
+      @breaks == before.breaks
+    }
 }

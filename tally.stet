@@ -108,6 +108,12 @@ internal spec fn Tallies.judged_for_fading(self) -> Tally {
   if @dead_ends.total == 0 { @round } else { @dead_ends }
 }
 
+internal spec fn Counts.is_one_more_than(self, before: Counts, is_dead_end: Bool) -> Bool {
+  @overall == before.overall + 1
+    and @round == before.round + 1
+    and @dead_ends == before.dead_ends + if is_dead_end { 1 } else { 0 }
+}
+
 internal spec fn Counts.includes(self, part: Counts) -> Bool {
   part.round <= @round and part.dead_ends <= @dead_ends and part.overall <= @overall
 }
