@@ -38,7 +38,7 @@ It prints `7 crates cost 3500`. demo/main.stet is a larger search, which compare
 ## The calls
 | Call | What it does |
 |-|-|
-| `Tuner<Candidate>.new(constraints, patience = 5)` | Starts a search. `Candidate` is your own type, and a constraint is named by its position in the list. |
+| `Tuner<Candidate>.new(constraints, patience = 5)` | Starts a search. `Candidate` is your own type, and a constraint is named by its index in the list. |
 | `score(cost, violations)` | Returns the cost plus each violation times its weight. Lower is better. |
 | `report(candidate, cost, violations, is_dead_end)` | Counts a candidate that the search visited, and copies it if it's the best so far. Returns its `score` and `is_new_best`. |
 | `end_round()` | Adapts the weights, and returns a `Change { constraint, before, after }` for each that moved. Score any candidates that you kept again after it. |
@@ -48,7 +48,85 @@ It prints `7 crates cost 3500`. demo/main.stet is a larger search, which compare
 | `penalties[i]` | A constraint's settings, as `constraint`, and its present `weight`. |
 | `tallies(i)` | How often a constraint was satisfied in this `round`, at this round's `dead_ends` and `overall`, as in `tallies(i).overall.percent()`. It fails if there's no such constraint. |
 
-Costs and violations are Ints, so count in cents, seconds or grams. A cost may be negative. `score` and `report` fail with a `Problem` if there isn't one violation for each constraint, if one is negative, or if the score doesn't fit in an Int. Each call takes time in proportion to the number of constraints, apart from copying a new best.
+Costs and violations are Ints, so count in cents, seconds or grams. A cost may be negative. `score` and `report` take a *full list* of violations. They fail with a `Problem` if there isn't one for each constraint, if one is negative, or if the score doesn't fit in an Int. They take time in proportion to the number of constraints, apart from copying a new best, and so do `new` and `end_round`.
+
+Tallies used to be fields, so change `penalties[i].overall` to `tallies(i).overall`, and likewise for `round` and `dead_ends`. The spec functions that read them, such as `has_adapted`, now take a `Tallies`.
+
+## Following a search move by move
+If a move touches only a few of your constraints, let the tuner keep your *position*: the cost and violations of the candidate that you're at. You describe a position or a move by a cost and a list of pairs, in any order. Each `Pair` is `(constraint, violation)`. A violation may be 0, and the list may be empty.
+
+This program gives each of five exams one of three slots. Later slots cost more, and each exam clashes with the next, around a ring:
+
+```stet
+import local/penalties { Constraint, Pair, Tuner }
+
+const exam_count = 5
+const price_of_slot = [0, 150, 300]
+
+data Move { exam: Int, slot: Int, cost: Int, pairs: List<Pair> }
+
+// Constraint n keeps exam n apart from the next, so moving an exam touches just two constraints.
+fn move_of(exam: Int, slot: Int, slots: [Int], cost: Int) -> Move {
+  (previous, next) = ((exam - 1).floor_mod(exam_count), (exam + 1) % exam_count)
+  Move {
+    exam,
+    slot,
+    cost: cost - price_of_slot[slots[exam]] + price_of_slot[slot],
+    pairs: [(previous, Int(slots[previous] == slot)), (exam, Int(slots[next] == slot))],
+  }
+}
+
+fn main() {
+  var tuner = Tuner<List<Int>>.new(List.filled(exam_count, Constraint {}))
+
+  // Every exam starts in the first slot, which costs nothing and breaks every constraint.
+  var slots = List.filled(exam_count, 0)
+  _ = tuner.set_position(0, List.filled_by(exam_count, constraint => (constraint, 1)))
+
+  for _ in 0..100 {
+    var chosen: Move? = none, lowest = tuner.position_score()
+    for exam in 0..exam_count {
+      for slot in 0..price_of_slot.size {
+        move = move_of(exam, slot, slots, tuner.position_cost())
+        score = tuner.try_move(move.cost, move.pairs)
+        if score < lowest { (chosen, lowest) = (move, score) }
+      }
+    }
+
+    _ = tuner.report_position(slots, is_dead_end: chosen is none)
+    if chosen is some(move) {
+      _ = tuner.make_move(move.cost, move.pairs)
+      slots[move.exam] = move.slot
+    } else {
+      _ = tuner.end_round()
+    }
+  }
+
+  if tuner.best is some(best) { Console.print("slots {best.candidate} cost {best.cost}") }
+}
+```
+
+It prints `slots [2, 0, 1, 0, 1] cost 600`.
+
+| Call | What it does | Its time goes by |
+|-|-|-|
+| `set_position(cost, pairs)` | Replaces any earlier position, and returns the score. The constraints that you don't list are satisfied. A new search has no position. | The pairs, and how many constraints were broken |
+| `try_move(cost, pairs)` | Returns the score that the position would have after the move, and changes nothing. Give the new cost and the new violations, not differences. The constraints that you don't list keep theirs. | The pairs |
+| `make_move(cost, pairs)` | Makes that move, and returns the new score. | The pairs |
+| `report_position(candidate, is_dead_end)` | Does just what `report` would with the position's cost and full list. | How many constraints are broken, and copying a new best |
+| `broken_constraints()` | Returns the constraints that the position breaks, in increasing order. | How many there are |
+| `position_cost()`, `position_score()`, `violation(i)`, `broken_count()` | Read the position. | Nothing, as with `tallies(i)` |
+
+The calls that change or list the broken constraints also have a small logarithmic factor. With 30,000 constraints of which about 100 are broken, making and reporting 100,000 moves of 90 pairs each took about 0.2 seconds.
+
+- **Setting and moving count nothing,** and never change the best, so report the positions that you want counted.
+- **You can mix these calls with full lists,** even within a round. Those leave the position alone.
+- **The position lasts across rounds,** and its score always uses the present weights. If the end of a round makes that score too large, the round still ends and the position stays. `position_score` and `report_position` are then refused, but you can read the rest, and move to where the score fits.
+
+A call that's refused changes nothing, and fails with a `Refusal`, for the first of these that applies:
+1. `:no_position`, if it needs one and there's none. All of those above do, except `set_position`.
+2. `:no_such_constraint(i)`, `:named_twice(i)` or `:negative_violation(i)`. The first faulty pair decides, checked in that order. `violation(i)` and `tallies(i)` can give the first of these too.
+3. `:score_too_large`, if the score doesn't fit in an Int. Only the finished position is judged, so the order of the pairs doesn't matter.
 
 ## How a weight moves
 Each `Constraint` has its own settings.
@@ -77,7 +155,7 @@ The target is for each constraint alone, and a valid candidate has to satisfy th
 
 A round is *dry* if it had reports and none of them was valid. Any valid report counts, whether or not it's a dead end or a new best. When a round ends, `dry_rounds` goes up by 1 if it was dry, goes back to 0 if it had a valid report, and stays as it is if it had no reports. If the count has then reached the patience, no weight fades. Weights still rise as usual. To give up on a hopeless search, stop when `dry_rounds` is larger than you care to wait for.
 
-These two local searches have many constraints, one dead end in each round and the default patience. They're in tests/many_constraints.tests.
+These two local searches have many constraints, one dead end in each round and the default patience. They try each move and report the position, and are in tests/many_constraints.tests.
 
 | `target_percent` | 150 jobs in 30 workshops, for 500 rounds | 60 exams with 340 clash constraints, for 1,500 rounds |
 |-|-|-|
@@ -96,8 +174,12 @@ The patience has these limits:
 - Every weight is a positive whole number within its bounds.
 - Any settings in the ranges above can start a search, and a `Constraint` or a `Tuner` never holds any others.
 - A score is the cost plus each violation times its weight. A candidate that breaks nothing scores exactly its cost, and one that breaks something scores more.
-- A candidate is refused only for the three reasons above, and the `Problem` is one that it really has: the true counts, the first constraint with a negative violation, or a score that's too large.
-- A report that's refused changes nothing. Any other is counted once for each constraint, and changes no weight.
+- A full list is refused only for its three reasons, and the `Problem` is one that it really has: the true counts, the first constraint with a negative violation, or a score that's too large.
+- A report that's refused changes nothing. Any other is counted at once in each constraint's tallies, and changes no weight.
+- Whatever moves and rounds came before, the score of the position or of a move is exactly its full list's score, and it's refused as too large just when that is.
+- Reporting the position gives the same outcome as reporting its full list, and leaves the tuner just the same. So all that's said here of reports holds for both.
+- Only setting or moving changes the position, and each does as [its table](#following-a-search-move-by-move) says. They change no tally, weight, best or count of dry rounds. What you read of the position is right.
+- A call about the position is refused just when one of its reasons applies, and for the first that does. It then changes nothing.
 - A tally's `percent()` is its share rounded down, or none if it's empty.
 - Only `end_round` changes a weight, and no call changes a constraint's settings or the patience.
 - A constraint that was satisfied throughout a round never gains weight.
@@ -107,11 +189,12 @@ The patience has these limits:
 - After any search, the best is a valid candidate that was reported, and no valid one was cheaper. Only a cheaper valid candidate replaces it.
 - No call of a `Tuner` panics, overflows or indexes out of range, short of 2^63 reports.
 
-**Where the proofs stop.** They're checked for two types of candidate, Int and the demo's array, and the tuner never looks inside one. They take your reports on trust: "valid" means that every violation that you reported was 0, and a dead end is whatever you marked as one. They don't cover running out of memory, and they don't say that a search will find anything.
+**Where the proofs stop.** They're checked with Int as the type of candidate, and those about full lists with the demo's array too. The tuner never looks inside one. They take your reports on trust: "valid" means that every violation that you gave was 0, a move is taken to list every constraint that it changes, and a dead end is whatever you marked as one. They don't cover running out of memory, and they don't say that a search will find anything.
 
 **Checked at run time.** Building a `Constraint` with a setting that's out of range panics, and so does starting a search with a patience below 1.
 
 **Only tested:**
-- The defaults, the wording of each `Problem`, and the example above.
-- That calls take time in proportion to the number of constraints, by one round with half a million, and that only a new best is copied.
+- The defaults, the wording of each `Problem` and `Refusal`, and the examples above.
+- How long calls take, by searches with half a million constraints, and that only a new best is copied.
+- That tuners are `==` if they differ only in the moves that took them to the same position.
 - That the rate settles near its target, with one constraint, that the demo's search does well, with three, and that the [two larger searches](#patience) find valid candidates. None of those is promised for every search.
