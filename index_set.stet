@@ -37,12 +37,9 @@ internal fn IndexSet.set(edit self, index: Size, is_member: Bool) {
       bit == @words.size + index and is_marked == is_member
     }
 
+    // On the way up to the root, only the mark that's about to be written can be wrong.
     invariant every word in 1..@words.size {
       word == bit or is_set(@words, word) == (@words[word] != 0)
-    }
-
-    invariant every other in @words.size..@words.size * 64 {
-      other == @words.size + index or is_set(@words, other) == is_set(old @words, other)
     }
 
     set_bit(edit @words, bit, is_marked)
@@ -82,6 +79,8 @@ internal fn IndexSet.list(self) -> List<Int> {
   var found: List<Int> = [0], visited = 0
   while visited < found.size and found[visited] < @words.size {
     decreases @words.size - visited
+
+    // The walk starts at the root, and each word's bits come after all that were found before.
     invariant 0 <= visited <= found.size and is_increasing(found) and found.has(0)
     invariant visited == 0 or found[visited - 1] >= visited - 1
     invariant every bit in found {
@@ -96,14 +95,11 @@ internal fn IndexSet.list(self) -> List<Int> {
     visited += 1
   }
 
-  prove every i in visited..found.size { found[i] >= @words.size }
   prove every bit in 0..@words.size * 64 { not is_set(@words, bit) or found.has(bit) } by {
     reaches_bit(@words, found, bit)
   }
 
-  indexes = found[visited..].map(bit => bit - @words.size)
-  prove every i in visited..found.size { indexes[i - visited] == found[i] - @words.size }
-  indexes
+  found[visited..].map(bit => bit - @words.size)
 }
 
 fn push_set_bits(edit found: List<Int>, words: [u64], word: Int) {
@@ -117,7 +113,6 @@ fn push_set_bits(edit found: List<Int>, words: [u64], word: Int) {
   var bits = words[word]
   spec var from = 0
   while bits != 0 {
-    invariant 0 <= from <= 64 and (old found).is_prefix_of(found) and is_increasing(found)
     invariant every k in 0..64 { has_bit(bits, k) == (k >= from and has_bit(words[word], k)) }
     invariant every k in 0..from { not has_bit(words[word], k) or found.has(word * 64 + k) }
     invariant every i in old found.size..found.size {

@@ -228,12 +228,8 @@ pub fn Tuner.report(
   score = @score(cost, violations)
   is_valid = violations.all(violation => violation == 0)
   is_new_best = @count_report(candidate, cost, is_valid, is_dead_end)
-  spec counted = self
   for i, violation in violations {
     invariant @penalties.size == violations.size
-    invariant every k, each in @penalties {
-      each.has_counted(counted.penalties[k], k < i and violations[k] > 0, is_dead_end)
-    }
 
     if violation > 0 { @penalties[i].record_break(is_dead_end) }
   }

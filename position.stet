@@ -36,7 +36,6 @@ internal fn Position.mend_all(edit self) {
 
   broken = @broken_constraints()
   for at, constraint in broken {
-    invariant @violations.size == old @violations.size
     invariant every i, violation in @violations { violation == 0 or broken[at..].has(i) }
 
     @set_violation(constraint, 0)

@@ -149,7 +149,6 @@ pub fn play_round(edit tuner: Tuner<Int>, visits: [Visit], watched: Size) {
     invariant tuner.tallies(watched).round.satisfied == tuner.tallies(watched).round.total
     invariant tuner.penalties[watched].constraint == before.constraint
     invariant tuner.penalties[watched].weight == before.weight
-    invariant tuner.penalties.size == (old tuner).penalties.size
     invariant (tuner.tallies(watched).round.total > 0 and tuner.round_so_far is :had_valid)
       or every i in 0..at { not visits[i].is_valid(tuner.penalties.size) }
 

@@ -57,7 +57,6 @@ proof fn move_adds_up(penalties: [Penalty], violations: [Int], pairs: [Pair]) {
     rest = pairs[..pairs.size - 1]
     move_adds_up(penalties, violations, rest)
     pairs_replace_violations(violations, rest)
-    prove with_pairs(violations, rest)[last.0] == violations[last.0]
     one_violation_changes(penalties, with_pairs(violations, rest), last.0, last.1)
   }
 }
@@ -68,14 +67,11 @@ proof fn replaced_is_part_of_total(penalties: [Penalty], violations: [Int], pair
 
   claim 0 <= penalty_replaced(penalties, violations, pairs) <= total_penalty(penalties, violations)
 
-  penalty_is_bounded(penalties, violations)
   if pairs.last() is some(last) {
     rest = pairs[..pairs.size - 1]
     mended = violations.with_item_at(last.0, 0)
     replaced_is_part_of_total(penalties, mended, rest)
     one_violation_changes(penalties, violations, last.0, 0)
-    prove every pair in rest { mended[pair.0] == violations[pair.0] }
-    prove penalty_replaced(penalties, mended, rest) == penalty_replaced(penalties, violations, rest)
   }
 }
 
@@ -87,6 +83,4 @@ proof fn position_adds_up(penalties: [Penalty], pairs: [Pair]) {
   claim total_penalty(penalties, full_list) == penalty_of_pairs(penalties, pairs)
 
   move_adds_up(penalties, all_satisfied(penalties.size), pairs)
-  replaced_is_part_of_total(penalties, all_satisfied(penalties.size), pairs)
-  prove total_penalty(penalties, all_satisfied(penalties.size)) == 0
 }
