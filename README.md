@@ -178,7 +178,8 @@ The patience has these limits:
 - A report that's refused changes nothing. Any other is counted at once in each constraint's tallies, and changes no weight.
 - Whatever moves and rounds came before, the score of the position or of a move is exactly its full list's score, and it's refused as too large just when that is.
 - Reporting the position gives the same outcome as reporting its full list, and leaves the tuner just the same. So all that's said here of reports holds for both.
-- Only setting or moving changes the position, and each does as [its table](#following-a-search-move-by-move) says. They change no tally, weight, best or count of dry rounds. What you read of the position is right.
+- Only setting or moving changes the position. It then has the cost and the violations that you gave, and its other violations are 0 after setting, or as they were after a move. Neither changes a tally, a weight, the best or the dry rounds.
+- The reads give the position's true cost and violations, and just the constraints that it breaks, in increasing order.
 - A call about the position is refused just when one of its reasons applies, and for the first that does. It then changes nothing.
 - A tally's `percent()` is its share rounded down, or none if it's empty.
 - Only `end_round` changes a weight, and no call changes a constraint's settings or the patience.
