@@ -1,23 +1,25 @@
 # Notes
 
 ## Open questions about the spec
-None.
+- **What becomes of the best when a constraint is added?** The ticket doesn't say. The best was never checked against the new constraint, so keeping it could break rule 4, and would shut out every dearer candidate that really is valid. So an addition forgets it, and the next valid report is the new best, whatever it costs. Should the caller be able to vouch for the old one and keep it?
 
 ## Rules that must always hold
 1. Every weight is a positive whole number within the bounds that I gave it.
 2. A candidate that breaks nothing scores exactly its cost, and one that breaks something scores more.
 3. A constraint that was satisfied throughout a round never gains weight.
-4. The remembered best is always valid, and only a cheaper valid candidate replaces it.
-5. A constraint that persists at dead ends gains weight, and any other that is satisfied more often than its target loses weight, as far as its bounds allow. That rate is the one at the round's dead ends, or over all of its reports if it had no dead end. But no weight fades in a round that ends with the dry rounds in a row at the patience or beyond.
+4. The remembered best is always valid, and only a cheaper valid candidate replaces it. So adding a constraint forgets it.
+5. A constraint that persists at dead ends gains weight, and any other that is satisfied more often than its target loses weight, as far as its bounds allow. That rate is the one at the round's dead ends, or over all of its reports if it had no dead end, by the constraint's own tallies. But no weight fades in a round that ends with the dry rounds in a row at the patience or beyond. And if a round had dead ends, and all came before a constraint was added, its weight stays.
 6. Weights change only when a round ends, and I'm told of every change.
-7. A call that is refused changes nothing.
+7. A call that is refused changes nothing, and that includes an addition.
 8. In a round with a dead end, the other reports affect the weights only by whether one of them was valid.
 9. Once the dry rounds in a row reach the patience, no weight falls until a valid candidate is reported.
 10. Whatever moves and rounds came before, the score of the position or of a move is exactly its full list's score.
 11. Reporting the position can't be told from reporting its full list.
-12. Only setting or moving changes the position. Those count nothing, and never change the best.
-13. Every tally is right whenever I read it, even in mid-round.
-14. Only starting a search, ending a round and the calls that take a full list take time in proportion to the number of constraints.
+12. Only setting or moving changes the position, apart from the violation that a constraint is added with. Setting and moving count nothing, and never change the best.
+13. Every tally is right whenever I read it, even in mid-round, and counts just the reports made since its constraint joined the search.
+14. Only starting a search, ending a round, the calls that take a full list and an occasional addition take time in proportion to the number of constraints.
+15. Adding constraints before the first report gives the same answers as starting with them.
+16. An addition leaves the other constraints' numbers, weights and tallies, the round and the count of dry rounds as they were.
 
 ## Other rules
 - Of valid candidates that tie on cost, the one that was reported first stays the best.
