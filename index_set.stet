@@ -1,4 +1,4 @@
-// A set of indexes below a fixed limit, which is quick to list however large the limit is.
+// A set of indexes below a limit, which is quick to list however large the limit is.
 //
 // A Set would be simpler, but a tuner that held one could no longer be the key of a Map. A flat bit
 // set would take time in proportion to the limit to list.
@@ -9,7 +9,7 @@ import masks
 // and word 0 is the root. Each other word is marked by the bit that has its number, which is set
 // unless the word is 0. The bits after those are the indexes.
 internal type IndexSet { internal readonly limit: Size, words: List<u64> }
-  claim @words.size == @limit / 63 + 1
+  claim @words.size == word_count(@limit)
   claim marks_words(@words) and not is_set(@words, 0)
   claim every bit in @words.size + @limit..@words.size * 64 { not is_set(@words, bit) }
 
@@ -18,7 +18,30 @@ IndexSet is Equal
 internal fn IndexSet.new(limit: Size) -> IndexSet {
   claim result.limit == limit and every index in 0..limit { not result.has(index) }
 
-  IndexSet { limit, words: List.filled(limit / 63 + 1, u64(0)) }
+  IndexSet { limit, words: List.filled(word_count(limit), u64(0)) }
+}
+
+// This is a power of two, so that a set that keeps growing is seldom rebuilt. It goes by the limit
+// alone, so that a set that has grown equals one that started at its size.
+fn word_count(limit: Size) -> Int {
+  claim result > limit / 63
+
+  1 << (limit / 63).bit_width()
+}
+
+// Raises the limit by one. The new index isn't a member.
+internal fn IndexSet.grow(edit self) {
+  claim @limit == old @limit + 1 and not @has(old @limit)
+  claim every index in 0..old @limit { @has(index) == (old self).has(index) }
+
+  if word_count(@limit + 1) == @words.size {
+    @limit += 1
+    return
+  }
+
+  var larger = IndexSet.new(@limit + 1)
+  for index in @list() { larger.set(index, true) }
+  self = larger
 }
 
 // Adds an index or removes it.

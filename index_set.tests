@@ -22,4 +22,20 @@ test "a set agrees with a plain one" (steps: List<(u32, Bool)>) {
   }
 }
 
+test "a set that has grown equals one that started at its size" {
+  limit = any_limit()
+  spacing = each(1, 61)
+  var grown = IndexSet.new(0), whole = IndexSet.new(limit)
+  for index in 0..limit {
+    grown.grow()
+    if index % spacing == 0 {
+      grown.set(index, true)
+      whole.set(index, true)
+    }
+  }
+
+  expect grown == whole
+  expect grown.list() == List.filled_by(limit.ceil_div(spacing), i => i * spacing)
+}
+
 expect IndexSet.new(0).list().is_empty()
