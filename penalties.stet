@@ -10,6 +10,7 @@ import ./penalty
 import ./position {
   Position, all_satisfied, are_sound, lists_broken, pairs_replace_violations, with_pairs,
 }
+import ./roster { Roster }
 import ./tally { Counts }
 
 pub type Constraint = penalty.Constraint
@@ -78,15 +79,17 @@ pub data Change { constraint: Int, before: Weight, after: Weight }
 // Holds the weights for one search, and the best that it has found. Candidate is your own type for
 // a solution, which the tuner never looks inside.
 pub type Tuner<Candidate: Owned + Copy> {
-  // There is one for each constraint, in the order that they were given to `new`.
+  // There is one for each constraint, in the order that they were given to `new` or added.
   pub readonly penalties: List<Penalty>,
-  // The cheapest valid candidate that has been reported, or the earliest of those that tie.
+  // The cheapest valid candidate that has been reported since a constraint was last added, or the
+  // earliest of those that tie.
   pub readonly best: Best<Candidate>? = none,
   pub readonly patience: Patience,
   // How many dry rounds in a row have ended. A round with no reports leaves this alone.
   pub readonly dry_rounds: Int = 0,
   pub readonly round_so_far: RoundKind = :empty,
   reports: Counts = Counts.new(),
+  roster: Roster,
   position: Position,
   // The position's score, less its cost. It's kept so that a move only has to adjust it.
   position_penalty: i128 = 0,
@@ -95,33 +98,41 @@ pub type Tuner<Candidate: Owned + Copy> {
   claim @position_penalty == total_penalty(@penalties, @position.violations)
   // The score fitted in an Int at the last move, so no weights can make it overflow an i128.
   claim @position.violations.sum() <= u64.max_value()
-  claim every pub method except [set_position, make_move] { identical(@position, old @position) }
-  claim every each in @penalties { @reports.includes(each.breaks) }
+  claim every pub method except [set_position, make_move, add_constraint] {
+    identical(@position, old @position)
+  }
+  claim @roster.size() == @penalties.size
+    and @roster.is_kept_for(@reports)
+    and every i, each in @penalties { @roster.seen_by(i, @reports).includes(each.breaks) }
   // Each dry round took a report that broke a constraint, so the count can't overflow.
   claim @dry_rounds >= 0 and if @round_so_far is :dry { not @penalties.is_empty() }
   claim @dry_rounds + (if @round_so_far is :dry { 1 } else { 0 }) <= @reports.overall
-  claim every pub method except [report, report_position] { identical(@best, old @best) }
-  claim every pub method except [report, report_position, end_round] {
-    identical(@penalties, old @penalties)
-      and @reports == old @reports
-      and @round_so_far == old @round_so_far
+  claim every pub method except [report, report_position, add_constraint] {
+    identical(@best, old @best)
   }
+  claim every pub method except [report, report_position, end_round] {
+    @reports == old @reports and @round_so_far == old @round_so_far
+  }
+  claim every pub method except [report, report_position, end_round, add_constraint] {
+    identical(@penalties, old @penalties) and identical(@roster, old @roster)
+  }
+  claim every pub method except [add_constraint] { @penalties.size == old @penalties.size }
   // The settings stay as they were given, and weights change only when a round ends.
   claim every pub method { @patience == old @patience }
   claim every pub method {
-    @penalties.size == old @penalties.size
-      and every i, after in @penalties { after.constraint == (old @penalties[i]).constraint }
+    @penalties.size >= old @penalties.size
+      and every i, before in old @penalties { @penalties[i].constraint == before.constraint }
   }
   claim every pub method except [end_round] {
-    @penalties.size == old @penalties.size
-      and every i, after in @penalties { after.weight == (old @penalties[i]).weight }
+    @penalties.size >= old @penalties.size
+      and every i, before in old @penalties { @penalties[i].weight == before.weight }
   }
   claim every pub method except [end_round] { @dry_rounds == old @dry_rounds }
   // A search that has run out of patience never finds it cheaper to break a constraint.
   claim every pub method {
-    @penalties.size == old @penalties.size
+    @penalties.size >= old @penalties.size
       and if @dry_rounds >= @patience {
-        every i, after in @penalties { after.weight >= (old @penalties[i]).weight }
+        every i, before in old @penalties { @penalties[i].weight >= before.weight }
       }
   }
 
@@ -147,8 +158,31 @@ pub fn Tuner.new(constraints: [Constraint], patience: Patience = 5) -> Tuner<Can
   Tuner {
     penalties: constraints.map(constraint => Penalty.new(constraint)),
     patience,
+    roster: Roster.new(constraints.size),
     position: Position.new(constraints.size),
   }
+}
+
+// Adds a constraint, even in mid-round, and returns its number. Its tallies count only later
+// reports.
+//
+// This forgets the best, which may break the new constraint. So read it first if you want it.
+pub fn Tuner.add_constraint(edit self, constraint: Constraint) -> Int {
+  claim never panics
+  claim result == old @penalties.size and @penalties.size == result + 1
+  claim @penalties[result].constraint == constraint
+    and @penalties[result].weight == constraint.start_weight
+  claim @tallies(result) == Tallies { round: Tally {}, dead_ends: Tally {}, overall: Tally {} }
+  claim every i in 0..result { @tallies(i) == (old self).tallies(i) }
+  claim @best is none
+  claim @position.cost == old @position.cost and @full_list() == (old self).full_list() + [0]
+
+  number = @penalties.size
+  @penalties.push(Penalty.new(constraint))
+  @roster.add(@reports)
+  @position.add_constraint()
+  @best = none
+  number
 }
 
 // Returns the cost plus each violation times its weight. Lower is better. There has to be one
@@ -277,7 +311,7 @@ pub fn Tuner.tallies(self, constraint: Int) -> Tallies fails Refusal {
   }
 
   named = @penalties.get(constraint) else fail :no_such_constraint(constraint)
-  @reports.tallies(named.breaks)
+  @roster.seen_by(constraint, @reports).tallies(named.breaks)
 }
 
 // Adapts the weights to this round's reports, starts a new round, and returns the weights that
@@ -334,13 +368,14 @@ pub fn Tuner.end_round(edit self) -> List<Change> {
   var changes = List<Change>()
   for constraint in 0..@penalties.size {
     before = @penalties[constraint].weight
-    tallies = @reports.tallies(@penalties[constraint].breaks)
+    tallies = @roster.seen_by(constraint, @reports).tallies(@penalties[constraint].breaks)
     @penalties[constraint].end_round(tallies, may_fade)
     after = @penalties[constraint].weight
     if after != before { changes.push(Change { constraint, before, after }) }
   }
 
   @reports.start_round()
+  @roster.start_round()
   @position_penalty = add_up_penalty(@penalties, @position)
   changes
 }

@@ -5,7 +5,7 @@ import ./index_set { IndexSet, is_increasing }
 // A constraint and its violation.
 pub type Pair = (Int, Int)
 
-// Its lists are made when the search starts, so that no later call has to fill them.
+// Its lists cover every constraint even before it's set, so that setting it needn't fill them.
 internal type Position {
   // This is none until the position is set.
   internal readonly cost: Int? = none,
@@ -22,6 +22,14 @@ Position is Equal
 
 internal fn Position.new(constraint_count: Size) -> Position {
   Position { violations: List.filled(constraint_count, 0), broken: IndexSet.new(constraint_count) }
+}
+
+// Makes room for one more constraint, which is satisfied.
+internal fn Position.add_constraint(edit self) {
+  claim @violations == old @violations + [0] and @cost == old @cost
+
+  @violations.push(0)
+  @broken.grow()
 }
 
 // Returns the constraints that are broken, in increasing order.

@@ -11,7 +11,7 @@ pub data Tallies {
   round: Tally,
   // Just this round's dead ends.
   dead_ends: Tally,
-  // Every report since the search began.
+  // Every report since the constraint joined the search.
   overall: Tally,
 }
 
@@ -35,6 +35,17 @@ internal fn Counts.add(edit self, is_dead_end: Bool) {
 }
 
 internal fn Counts.start_round(edit self) { (@round, @dead_ends) = (0, 0) }
+
+// Returns the reports that were made after some earlier ones.
+internal fn Counts.since(self, earlier: Counts) -> Counts {
+  proved require @follows(earlier)
+
+  Counts {
+    round: @round - earlier.round,
+    dead_ends: @dead_ends - earlier.dead_ends,
+    overall: @overall - earlier.overall,
+  }
+}
 
 // Returns the tallies of a constraint that some of these reports broke.
 internal fn Counts.tallies(self, breaks: Counts) -> Tallies {
@@ -112,6 +123,10 @@ internal spec fn Counts.is_one_more_than(self, before: Counts, is_dead_end: Bool
   @overall == before.overall + 1
     and @round == before.round + 1
     and @dead_ends == before.dead_ends + if is_dead_end { 1 } else { 0 }
+}
+
+internal spec fn Counts.follows(self, earlier: Counts) -> Bool {
+  0 <= @dead_ends - earlier.dead_ends <= @round - earlier.round <= @overall - earlier.overall
 }
 
 internal spec fn Counts.includes(self, part: Counts) -> Bool {

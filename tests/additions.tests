@@ -1,0 +1,77 @@
+// Adds constraints during a search, as a user does.
+
+import penalties { Best, Constraint, Tallies, Tally, Tuner }
+
+const a = 0
+const b = 1
+const c = 2
+const nothing_counted = Tallies { round: Tally {}, dead_ends: Tally {}, overall: Tally {} }
+
+fn two_constraints() -> Tuner<Text> { Tuner.new(List.filled(2, Constraint {})) }
+
+fn weights(tuner: Tuner<Text>) -> List<Int> { tuner.penalties.map(each => Int(each.weight)) }
+
+fn play_stuck_round(edit tuner: Tuner<Text>, violations: [Int]) {
+  _ = tuner.report("stuck", 0, violations, is_dead_end: true)
+  _ = tuner.end_round()
+}
+
+test "a constraint can be added between rounds, with no position" {
+  var tuner = two_constraints()
+  play_stuck_round(edit tuner, [1, 0])
+  expect tuner.add_constraint(Constraint {}) == c
+  expect weights(tuner) == [120, 83, 100] and tuner.dry_rounds == 1
+  expect tuner.tallies(c) == nothing_counted
+  expect tuner.position_cost() fails :no_position
+
+  play_stuck_round(edit tuner, [0, 1, 1])
+  expect weights(tuner) == [100, 100, 120] and tuner.dry_rounds == 2
+  expect tuner.tallies(a).overall == Tally { satisfied: 1, total: 2 }
+  expect tuner.tallies(c).overall == Tally { satisfied: 0, total: 1 }
+}
+
+test "a constraint that's added in mid-round is judged by its own tallies" {
+  var tuner = two_constraints()
+  for _ in 0..3 { _ = tuner.report("stuck", 0, [1, 0], is_dead_end: true) }
+  _ = tuner.add_constraint(Constraint {})
+  _ = tuner.report("stuck", 0, [0, 0, 1], is_dead_end: true)
+  expect tuner.tallies(a).dead_ends == Tally { satisfied: 1, total: 4 }
+  expect tuner.tallies(b).dead_ends == Tally { satisfied: 4, total: 4 }
+  expect tuner.tallies(c).dead_ends == Tally { satisfied: 0, total: 1 }
+
+  _ = tuner.end_round()
+  expect weights(tuner) == [110, 83, 120]
+}
+
+test "fading is still held after an addition" {
+  var tuner = two_constraints()
+  for _ in 0..6 { play_stuck_round(edit tuner, [1, 0]) }
+  expect weights(tuner) == [300, 47]
+
+  _ = tuner.add_constraint(Constraint {})
+  play_stuck_round(edit tuner, [1, 0, 0])
+  expect weights(tuner) == [360, 47, 100] and tuner.dry_rounds == 7
+}
+
+test "an addition forgets the best, which may break the new constraint" {
+  var tuner = two_constraints()
+  _ = tuner.report("unchecked", 10, [0, 0], is_dead_end: false)
+  _ = tuner.add_constraint(Constraint {})
+  expect tuner.best is none and tuner.round_so_far is :had_valid
+
+  expect not tuner.report("unchecked", 10, [0, 0, 1], is_dead_end: false).is_new_best
+  expect tuner.report("dearer", 20, [0, 0, 0], is_dead_end: false).is_new_best
+  expect tuner.best == Best<Text> { candidate: "dearer", cost: 20 }
+}
+
+test "adding constraints before the first report is the same as starting with them" {
+  constraints = List.filled_by(each(2, 63, 300), i => Constraint { start_weight: i + 1 })
+  given = each(0, 1, 2)
+  var tuner = Tuner<Text>.new(constraints[..given], patience: 3)
+  for constraint in constraints[given..] {
+    _ = tuner.end_round()
+    _ = tuner.add_constraint(constraint)
+  }
+
+  expect tuner == Tuner<Text>.new(constraints, patience: 3)
+}
