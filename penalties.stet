@@ -318,14 +318,17 @@ pub fn Tuner.tallies(self, constraint: Int) -> Tallies fails Refusal {
 // moved. A constraint gains weight if the dead ends satisfied it less often than its target, and
 // loses weight if they satisfied it more often. In a round with no dead end, it loses weight if the
 // round as a whole satisfied it more often than its target. No weight fades once the dry rounds in
-// a row, including this one, have reached the patience.
+// a row, including this one, have reached the patience. If the round had dead ends, and all came
+// before a constraint was added, its weight stays.
 //
 // Scores from before a change can't be compared with later ones, so score any that you kept again.
 pub fn Tuner.end_round(edit self) -> List<Change> {
   claim never panics
   claim @penalties.size == old @penalties.size
   claim every i, after in @penalties {
-    if @dry_rounds < @patience {
+    if (old self).missed_the_dead_ends(i) {
+      after.weight == (old @penalties[i]).weight
+    } else if @dry_rounds < @patience {
       after.has_adapted(old @penalties[i], (old self).tallies(i))
     } else {
       after.has_adapted_without_fading(old @penalties[i], (old self).tallies(i))
@@ -369,7 +372,10 @@ pub fn Tuner.end_round(edit self) -> List<Change> {
   for constraint in 0..@penalties.size {
     before = @penalties[constraint].weight
     tallies = @roster.seen_by(constraint, @reports).tallies(@penalties[constraint].breaks)
-    @penalties[constraint].end_round(tallies, may_fade)
+
+    // Its other reports can't stand in for dead ends that it was added too late for.
+    was_too_late = @reports.dead_ends > 0 and tallies.dead_ends.total == 0
+    @penalties[constraint].end_round(tallies, may_fade and not was_too_late)
     after = @penalties[constraint].weight
     if after != before { changes.push(Change { constraint, before, after }) }
   }
@@ -387,6 +393,11 @@ pub spec fn breaks_nothing(violations: [Int]) -> Bool {
 }
 
 pub spec fn Tuner.report_count(self) -> Int { @reports.overall }
+
+// Whether this round has had dead ends, and all came before the constraint was added.
+pub spec fn Tuner.missed_the_dead_ends(self, constraint: Int) -> Bool {
+  @reports.dead_ends > 0 and ((@tallies(constraint).dead_ends.total == 0) catch _ { false })
+}
 
 pub spec fn Tuner.can_score(self, cost: Int, violations: [Int]) -> Bool {
   violations.size == @penalties.size

@@ -43,6 +43,28 @@ test "a constraint that's added in mid-round is judged by its own tallies" {
   expect weights(tuner) == [110, 83, 120]
 }
 
+test "a weight stays if all of the round's dead ends came before it was added" {
+  (is_dead_end, expected) = each((true, [120, 83, 100]), (false, [100, 83, 83]))
+  var tuner = two_constraints()
+  _ = tuner.report("before", 0, [1, 0], is_dead_end)
+  _ = tuner.add_constraint(Constraint {})
+  _ = tuner.report("after", 0, [1, 0, 0], is_dead_end: false)
+  _ = tuner.end_round()
+  expect weights(tuner) == expected
+}
+
+test "it stays for that round only, and even in a search that started with no constraints" {
+  var tuner = Tuner<Text>.new([])
+  _ = tuner.report("before", 0, [], is_dead_end: true)
+  _ = tuner.add_constraint(Constraint {})
+  _ = tuner.report("after", 0, [0], is_dead_end: false)
+  expect tuner.end_round().is_empty()
+
+  _ = tuner.report("next round", 0, [0], is_dead_end: false)
+  _ = tuner.end_round()
+  expect weights(tuner) == [83]
+}
+
 test "fading is still held after an addition" {
   var tuner = two_constraints()
   for _ in 0..6 { play_stuck_round(edit tuner, [1, 0]) }
