@@ -46,8 +46,8 @@ Problem is Shown {
   }
 }
 
-// Why a call about the position or the tallies was refused. These aren't more cases of Problem,
-// since callers may have a `match` that covers all of those.
+// Why an addition, or a call about the position or the tallies, was refused. These aren't more
+// cases of Problem, since callers may have a `match` that covers all of those.
 pub type Refusal =
   | no_position
   | no_such_constraint(constraint: Int)
@@ -163,24 +163,56 @@ pub fn Tuner.new(constraints: [Constraint], patience: Patience = 5) -> Tuner<Can
   }
 }
 
-// Adds a constraint, even in mid-round, and returns its number. Its tallies count only later
-// reports.
+// Adds a constraint, even in mid-round, and returns its number. `violation` is how far the position
+// breaks it, and needs no position if it's 0. Its tallies count only later reports.
 //
 // This forgets the best, which may break the new constraint. So read it first if you want it.
-pub fn Tuner.add_constraint(edit self, constraint: Constraint) -> Int {
+pub fn Tuner.add_constraint(edit self, constraint: Constraint, violation: Int = 0) -> Int
+    fails Refusal {
+  spec score = (old @position.cost else 0)
+    + total_penalty(old @penalties, (old self).full_list())
+    + constraint.start_weight * violation
+
   claim never panics
-  claim result == old @penalties.size and @penalties.size == result + 1
-  claim @penalties[result].constraint == constraint
-    and @penalties[result].weight == constraint.start_weight
-  claim @tallies(result) == Tallies { round: Tally {}, dead_ends: Tally {}, overall: Tally {} }
-  claim every i in 0..result { @tallies(i) == (old self).tallies(i) }
-  claim @best is none
-  claim @position.cost == old @position.cost and @full_list() == (old self).full_list() + [0]
+  claim if violation == 0 {
+    succeeds
+  } else if not (old self).has_position() {
+    fails :no_position
+  } else if violation < 0 {
+    fails refusal and refusal == :negative_violation(old @penalties.size)
+  } else if score > Int.max_value() {
+    fails :score_too_large
+  } else {
+    succeeds
+  }
+
+  claim if fails { identical(self, old self) }
+  claim if succeeds {
+    result == old @penalties.size
+      and @penalties.size == result + 1
+      and @penalties[result].constraint == constraint
+      and @penalties[result].weight == constraint.start_weight
+      and @tallies(result) == Tallies { round: Tally {}, dead_ends: Tally {}, overall: Tally {} }
+  }
+
+  claim every i in 0..old @penalties.size { @tallies(i) == (old self).tallies(i) }
+  claim if succeeds { @best is none }
+  claim if succeeds {
+    @position.cost == old @position.cost and @full_list() == (old self).full_list() + [violation]
+  }
 
   number = @penalties.size
+  added_penalty = i128(constraint.start_weight) * violation
+  if violation != 0 {
+    @check_position()
+    if violation < 0 { fail :negative_violation(number) }
+    if added_penalty + @position_score() > Int.max_value() { fail :score_too_large }
+  }
+
   @penalties.push(Penalty.new(constraint))
   @roster.add(@reports)
-  @position.add_constraint()
+  @position.add_constraint(violation)
+  @position_penalty += added_penalty
   @best = none
   number
 }

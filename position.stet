@@ -24,12 +24,14 @@ internal fn Position.new(constraint_count: Size) -> Position {
   Position { violations: List.filled(constraint_count, 0), broken: IndexSet.new(constraint_count) }
 }
 
-// Makes room for one more constraint, which is satisfied.
-internal fn Position.add_constraint(edit self) {
-  claim @violations == old @violations + [0] and @cost == old @cost
+internal fn Position.add_constraint(edit self, violation: Int) {
+  proved require violation >= 0
+
+  claim @violations == old @violations + [violation] and @cost == old @cost
 
   @violations.push(0)
   @broken.grow()
+  @set_violation(@violations.size - 1, violation)
 }
 
 // Returns the constraints that are broken, in increasing order.

@@ -16,6 +16,17 @@ fn play_stuck_round(edit tuner: Tuner<Text>, violations: [Int]) {
   _ = tuner.end_round()
 }
 
+test "the position can break a constraint that's added" {
+  var tuner = two_constraints()
+  expect tuner.set_position(50, [(a, 2)]) == 250
+  expect tuner.add_constraint(Constraint { start_weight: 30 }, violation: 4) == c
+  expect tuner.position_score() == 370 and tuner.broken_constraints() == [a, c]
+  expect tuner.tallies(c) == nothing_counted
+  expect tuner.try_move(50, [(c, 0)]) == 250
+  expect tuner.score(50, [2, 0, 4]) == 370
+  expect tuner.score(50, [2, 0]) fails :wrong_count(3, 2)
+}
+
 test "a constraint can be added between rounds, with no position" {
   var tuner = two_constraints()
   play_stuck_round(edit tuner, [1, 0])
@@ -75,9 +86,51 @@ test "fading is still held after an addition" {
   expect weights(tuner) == [360, 47, 100] and tuner.dry_rounds == 7
 }
 
+test "a violation is refused as a move's would be, and that changes nothing" {
+  var tuner = two_constraints()
+  for violation in [1, -1] {
+    expect tuner.add_constraint(Constraint {}, violation) fails :no_position
+  }
+
+  expect tuner == two_constraints()
+
+  _ = tuner.set_position(50, [(a, 2)])
+  before = tuner
+  expect tuner.add_constraint(Constraint {}, -1) fails :negative_violation(c)
+  expect tuner.add_constraint(Constraint {}, 100_000_000_000_000_000) fails :score_too_large
+  expect tuner == before and tuner.penalties.size == 2 and tuner.position_score() == 250
+  expect tuner.add_constraint(Constraint {}, 1) == c and tuner.position_score() == 350
+}
+
+test "an addition is refused only if the score doesn't fit in an Int" {
+  largest = Int.max_value()
+  var tuner = two_constraints()
+  _ = tuner.set_position(-largest, [])
+  _ = tuner.add_constraint(Constraint { start_weight: 2 }, largest)
+  expect tuner.position_score() == largest
+  expect tuner.add_constraint(Constraint { start_weight: 1 }, 1) fails :score_too_large
+
+  heaviest = Constraint { start_weight: largest, max_weight: largest }
+  expect tuner.add_constraint(heaviest, largest) fails :score_too_large
+}
+
+test "if a round has made the score too large, only a violation of 0 can be added" {
+  var tuner = two_constraints()
+  _ = tuner.set_position(Int.max_value() - 100, [(a, 1)])
+  play_stuck_round(edit tuner, [1, 0])
+  expect tuner.add_constraint(Constraint {}, Int.min_value()) fails :negative_violation(c)
+  expect tuner.add_constraint(Constraint {}, 1) fails :score_too_large
+  expect tuner.add_constraint(Constraint {}) == c
+  expect tuner.position_score() fails :score_too_large
+  expect tuner.make_move(0, [(c, 1)]) == 220
+}
+
 test "an addition forgets the best, which may break the new constraint" {
   var tuner = two_constraints()
   _ = tuner.report("unchecked", 10, [0, 0], is_dead_end: false)
+  expect tuner.add_constraint(Constraint {}, 1) fails :no_position
+  expect tuner.best?.candidate == "unchecked"
+
   _ = tuner.add_constraint(Constraint {})
   expect tuner.best is none and tuner.round_so_far is :had_valid
 
@@ -96,4 +149,20 @@ test "adding constraints before the first report is the same as starting with th
   }
 
   expect tuner == Tuner<Text>.new(constraints, patience: 3)
+}
+
+test "100,000 constraints can be added one at a time" {
+  var tuner = Tuner<Text>.new([])
+  _ = tuner.set_position(0, [])
+  for i in 0..100_000 {
+    expect tuner.add_constraint(Constraint {}, Int(i % 1000 == 0)) == i
+  }
+
+  expect tuner.broken_constraints() == List.filled_by(100, i => i * 1000)
+  expect tuner.position_score() == 10_000
+
+  _ = tuner.report_position("stuck", is_dead_end: true)
+  _ = tuner.end_round()
+  expect weights(tuner) == List.filled_by(100_000, i => if i % 1000 == 0 { 120 } else { 83 })
+  expect tuner.position_score() == 12_000
 }

@@ -38,6 +38,23 @@ test "a move doesn't go by how many constraints are broken, nor a read by how ma
   }
 }
 
+test "an addition seldom goes through the constraints, even if all are broken or came late" {
+  var tuner = Tuner<Int>.new([])
+  _ = tuner.set_position(0, [])
+  for k in 0..count {
+    expect tuner.add_constraint(Constraint {}, 1) == k
+    expect tuner.report_position(k, is_dead_end: true).score == 100
+    _ = tuner.make_move(0, [(k, 0)])
+  }
+
+  for k in 0..count {
+    expect tuner.tallies(k).overall == Tally { satisfied: count - k - 1, total: count - k }
+  }
+
+  for _ in 0..count { _ = tuner.add_constraint(Constraint {}, 1) }
+  expect tuner.broken_constraints() == List.filled_by(count, k => count + k)
+}
+
 test "a large candidate at the position is copied only when it's a new best" {
   var tuner = Tuner<List<Int>>.new([Constraint {}])
   layout = List.filled(2_000_000, 7)
