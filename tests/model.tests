@@ -9,10 +9,21 @@ type Violation = Int where 0 <= it <= 2
 type SmallWeight = Int where 1 <= it <= 500
 type SmallStep = Int where 1 <= it <= 300
 type SmallPatience = Int where 1 <= it <= 3
+type FinalCount = Int where 2 <= it <= 4
 
 data Settings { weights: [SmallWeight; 3], target_percent: TargetPercent, step_percent: SmallStep }
-data Visit { cost: Cost, violations: [Violation; 2], is_dead_end: Bool }
-type Step = visit(Visit) | refused(Visit) | end_round
+data Visit { cost: Int, violations: List<Int>, is_dead_end: Bool }
+
+// A visit uses as many of the violations as there are constraints by then.
+data Sketch { cost: Cost, violations: [Violation; 4], is_dead_end: Bool }
+type Step = visit(Sketch) | refused(Sketch) | add(Settings) | end_round
+
+fn Sketch.visit(self, constraint_count: Int) -> Visit {
+  violations = @violations[..constraint_count].map(violation => Int(violation))
+  Visit { cost: @cost, violations, is_dead_end: @is_dead_end }
+}
+
+fn Visit.is_valid(self) -> Bool { @violations.all(violation => violation == 0) }
 
 fn Settings.constraint(self) -> Constraint {
   weights = @weights.sorted()
@@ -32,16 +43,25 @@ fn points_short(part: Int, whole: Int, percent: Int) -> Int {
 
 // Counts the rounds that had any reports, since the last one that had a valid report.
 fn dry_rounds_in_a_row(rounds: [List<Visit>]) -> Int {
-  last_valid = rounds.find_last_where(round => round.any(visit => visit.violations == [0, 0]))
+  last_valid = rounds.find_last_where(round => round.any(visit => visit.is_valid()))
   rounds[(last_valid else -1) + 1..].count(round => not round.is_empty())
 }
 
-fn model_tally(visits: [Visit], index: Int) -> Tally {
-  Tally { satisfied: visits.count(visit => visit.violations[index] == 0), total: visits.size }
+// A visit from before a constraint was added has no violation for it.
+fn since_joining(visits: [Visit], index: Int) -> List<Visit> {
+  visits.filter(visit => index < visit.violations.size)
 }
 
-fn model_weight(weight: Int, constraint: Constraint, index: Int, round: [Visit]) -> Int {
+fn model_tally(visits: [Visit], index: Int) -> Tally {
+  own = since_joining(visits, index)
+  Tally { satisfied: own.count(visit => visit.violations[index] == 0), total: own.size }
+}
+
+fn model_weight(weight: Int, constraint: Constraint, index: Int, whole_round: [Visit]) -> Int {
+  round = since_joining(whole_round, index)
   dead_ends = round.filter(visit => visit.is_dead_end)
+  if dead_ends.is_empty() and whole_round.any(visit => visit.is_dead_end) { return weight }
+
   satisfied_at_dead_ends = dead_ends.count(visit => visit.violations[index] == 0)
   shortfall = points_short(satisfied_at_dead_ends, dead_ends.size, constraint.target_percent)
   judged = round.filter(visit => visit.is_dead_end or dead_ends.is_empty())
@@ -65,27 +85,38 @@ fn model_weight(weight: Int, constraint: Constraint, index: Int, round: [Visit])
 
 test "the tuner agrees with a model that keeps every report" (
   settings: [Settings; 2],
+  final_count: FinalCount,
   patience: SmallPatience,
   steps: List<Step>,
 ) {
-  constraints = settings.map(each => each.constraint())
+  var constraints = settings.map(each => each.constraint())
   var tuner = Tuner<Int>.new(constraints, patience)
   var weights: List<Int> = constraints.map(constraint => Int(constraint.start_weight))
   var visits = List<Visit>(), round_start = 0, rounds = List<List<Visit>>()
 
   for step in steps {
     match step {
-      :visit(visit) => {
+      :visit(sketch) => {
         // A candidate is just its position among the visits.
-        violations = visit.violations.map(violation => Int(violation))
-        outcome = tuner.report(visits.size, visit.cost, violations, visit.is_dead_end)
-        expect outcome.score == visit.cost + weights[0] * violations[0] + weights[1] * violations[1]
+        visit = sketch.visit(weights.size)
+        outcome = tuner.report(visits.size, visit.cost, visit.violations, visit.is_dead_end)
+        prices = List.filled_by(weights.size, i => weights[i] * visit.violations[i])
+        expect outcome.score == visit.cost + prices.sum()
         expect outcome.is_new_best == (tuner.best?.candidate == visits.size)
         visits.push(visit)
       }
-      :refused(visit) => {
-        violations = [Int(visit.violations[0])]
-        expect tuner.report(-1, visit.cost, violations, visit.is_dead_end) fails :wrong_count(2, 1)
+      :refused(sketch) => {
+        visit = sketch.visit(weights.size - 1)
+        expect tuner.report(-1, visit.cost, visit.violations, visit.is_dead_end) fails :wrong_count(
+          weights.size,
+          weights.size - 1,
+        )
+      }
+      :add(added) => {
+        if constraints.size == final_count { continue }
+        expect tuner.add_constraint(added.constraint()) == constraints.size
+        constraints.push(added.constraint())
+        weights.push(added.constraint().start_weight)
       }
       :end_round => {
         rounds.push(copy visits[round_start..])
@@ -105,6 +136,7 @@ test "the tuner agrees with a model that keeps every report" (
     }
 
     expect tuner.dry_rounds == dry_rounds_in_a_row(rounds)
+    expect tuner.penalties.map(penalty => penalty.constraint) == constraints
     for index, penalty in tuner.penalties {
       tallies = tuner.tallies(index)
       round = visits[round_start..]
@@ -113,7 +145,10 @@ test "the tuner agrees with a model that keeps every report" (
       expect tallies.dead_ends == model_tally(round.filter(visit => visit.is_dead_end), index)
     }
 
-    valid = List.filled_by(visits.size, at => at).filter(at => visits[at].violations == [0, 0])
+    // The best has to be known to satisfy every constraint that there is now.
+    satisfies_all = List.filled(constraints.size, 0)
+    valid =
+      List.filled_by(visits.size, at => at).filter(at => visits[at].violations == satisfies_all)
     cheapest = valid.sorted_by(at => (visits[at].cost, at)).first()
     expect tuner.best?.candidate == cheapest
     expect tuner.best?.cost == cheapest.map(at => Int(visits[at].cost))

@@ -5,6 +5,9 @@ import penalties { Constraint, Pair, Refusal, Tuner }
 
 const constraint_count = 4
 
+// A search starts with this many, and may add the rest.
+type StartCount = Int where 0 <= it <= constraint_count
+
 // These are few, so that costs tie, lists are often sound, and scores often only just fit.
 table Cost | value: Int {
   lowest   | Int.min_value()
@@ -34,15 +37,18 @@ type Step =
   | move(Cost, Pairs)
   | report_position(is_dead_end: Bool)
   | report_full_list(Cost, [Violation; 4], is_dead_end: Bool)
+  | add(Violation)
+  | add_negative
   | end_round
 
 data FullList { cost: Int, violations: List<Int> }
 type Answer = score(Int) | refused(Refusal)
 
-fn Pairs.list(self) -> List<Pair> {
+fn Pairs.list(self, count: Int) -> List<Pair> {
   match self {
     :sound(first, violations) => List
       .filled_by(constraint_count, i => (first + i) % constraint_count)
+      .filter(i => i < count)
       .filter_map(i => violations[i].map(violation => (i, violation.value)))
     :careless(pairs) => pairs.map(((constraint, violation)) => (Int(constraint), Int(violation)))
   }
@@ -57,7 +63,10 @@ fn model_move(plain: Tuner<Int>, from: FullList?, cost: Int, pairs: [Pair]) -> F
   start = from else fail :no_position
   var moved = FullList { cost, violations: start.violations }
   for at, (constraint, violation) in pairs {
-    if constraint < 0 or constraint >= constraint_count { fail :no_such_constraint(constraint) }
+    if constraint < 0 or constraint >= start.violations.size {
+      fail :no_such_constraint(constraint)
+    }
+
     if pairs[..at].any(earlier => earlier.0 == constraint) { fail :named_twice(constraint) }
     if violation < 0 { fail :negative_violation(constraint) }
     moved.violations[constraint] = violation
@@ -67,32 +76,43 @@ fn model_move(plain: Tuner<Int>, from: FullList?, cost: Int, pairs: [Pair]) -> F
   moved
 }
 
+// Any violation but 0 is judged as a move would be, in a search that already had the constraint.
+fn model_addition(grown: Tuner<Int>, from: FullList?, violation: Int) -> FullList? fails Refusal {
+  widened = from.map(start => FullList { ..start, violations: start.violations + [0] })
+  if violation == 0 { return widened }
+  model_move(grown, widened, from?.cost else 0, [(grown.penalties.size - 1, violation)])
+}
+
 fn answer(call: fn() -> Int fails Refusal) -> Answer {
   Answer.score(call()) catch refusal { :refused(refusal) }
 }
 
-test "a search that moves agrees with one that gives full lists" (steps: List<Step>) {
+test "a search that moves agrees with one that gives full lists" (
+  start_count: StartCount,
+  steps: List<Step>,
+) {
   constraints = List.filled_by(constraint_count, i => Constraint { start_weight: 100 - 33 * i })
-  var tuner = Tuner<Int>.new(constraints, patience: 2), plain = copy tuner
+  var tuner = Tuner<Int>.new(constraints[..start_count], patience: 2), plain = copy tuner
   var position: FullList? = none
-  nowhere = FullList { cost: 0, violations: List.filled(constraint_count, 0) }
+  var count: Int = start_count
 
   for candidate, step in steps {
     before = tuner
     match step {
       :set(cost, pairs) | :move(cost, pairs) => {
+        nowhere = FullList { cost: 0, violations: List.filled(count, 0) }
         from: FullList? = if step is :set(_, _) { nowhere } else { position }
         expected =
-          answer(() => model_score(plain, model_move(plain, from, cost.value, pairs.list())))
+          answer(() => model_score(plain, model_move(plain, from, cost.value, pairs.list(count))))
         if step is :set(_, _) {
-          expect answer(() => tuner.set_position(cost.value, pairs.list())) == expected
+          expect answer(() => tuner.set_position(cost.value, pairs.list(count))) == expected
         } else {
-          expect answer(() => tuner.try_move(cost.value, pairs.list())) == expected
-          expect answer(() => tuner.make_move(cost.value, pairs.list())) == expected
+          expect answer(() => tuner.try_move(cost.value, pairs.list(count))) == expected
+          expect answer(() => tuner.make_move(cost.value, pairs.list(count))) == expected
         }
 
         if expected is :score(_) {
-          position = model_move(plain, from, cost.value, pairs.list())
+          position = model_move(plain, from, cost.value, pairs.list(count))
         } else {
           expect tuner == before
         }
@@ -109,22 +129,37 @@ test "a search that moves agrees with one that gives full lists" (steps: List<St
         }
       }
       :report_full_list(cost, sizes, is_dead_end) => {
-        violations = sizes.map(size => size.value)
+        violations = sizes[..count].map(size => size.value)
         _ = plain.report(candidate, cost.value, violations, is_dead_end) catch _ { continue }
         _ = tuner.report(candidate, cost.value, violations, is_dead_end)
+      }
+      :add(_) | :add_negative => {
+        added = constraints.get(count) else continue
+        violation = if step is :add(size) { size.value } else { -1 }
+        var grown = copy plain
+        _ = grown.add_constraint(added)
+        position = model_addition(grown, position, violation) catch refusal {
+          expect tuner.add_constraint(added, violation) fails refusal
+          expect tuner == before
+          continue
+        }
+
+        expect tuner.add_constraint(added, violation) == count
+        plain = grown
+        count += 1
       }
       :end_round => expect tuner.end_round() == plain.end_round()
     }
 
     expect tuner.penalties == plain.penalties and tuner.best == plain.best
     expect tuner.dry_rounds == plain.dry_rounds and tuner.round_so_far == plain.round_so_far
-    for i in 0..constraint_count { expect tuner.tallies(i) == plain.tallies(i) }
+    for i in 0..count { expect tuner.tallies(i) == plain.tallies(i) }
 
     if position is some(here) {
-      broken = List.filled_by(constraint_count, i => i).filter(i => here.violations[i] > 0)
+      broken = List.filled_by(count, i => i).filter(i => here.violations[i] > 0)
       expect tuner.position_cost() == here.cost
       expect answer(() => tuner.position_score()) == answer(() => model_score(plain, here))
-      expect List.filled_by(constraint_count, i => tuner.violation(i)) == here.violations
+      expect List.filled_by(count, i => tuner.violation(i)) == here.violations
       expect tuner.broken_constraints() == broken and tuner.broken_count() == broken.size
     } else {
       expect tuner.position_cost() fails :no_position
