@@ -142,7 +142,7 @@ Tuner is Equal
 pub fn Tuner.new(constraints: [Constraint], patience: Patience = 5) -> Tuner<Candidate> {
   claim never panics
   claim result.best is none and result.penalties.size == constraints.size
-  claim not result.has_position()
+  claim not result.has_position() and result.reports.overall == 0
   claim result.patience == patience and result.dry_rounds == 0 and result.round_so_far is :empty
   claim every i, constraint in constraints {
     result.penalties[i].constraint == constraint
@@ -368,7 +368,7 @@ pub fn Tuner.end_round(edit self) -> List<Change> {
   }
 
   claim every i in 0..@penalties.size { @tallies(i).starts_round_after((old self).tallies(i)) }
-  claim @round_so_far is :empty
+  claim @round_so_far is :empty and @reports.dead_ends == 0
   claim if old @round_so_far == :dry { @dry_rounds == old @dry_rounds + 1 }
   claim if old @round_so_far == :had_valid { @dry_rounds == 0 }
   claim if old @round_so_far == :empty { @dry_rounds == old @dry_rounds }

@@ -127,8 +127,8 @@ pub fn read_validity(tuner: Tuner<Int>) -> Bool {
   tuner.broken_count() == 0
 }
 
-// A constraint that's satisfied throughout a round never gains weight, whatever came before. The
-// round starts with nothing counted, which is how both `new` and `end_round` leave a tuner.
+// A constraint that's satisfied throughout a round never gains weight, whatever came before. It
+// starts with nothing counted, which is how `new`, `end_round` and `add_constraint` leave it.
 pub fn play_round(edit tuner: Tuner<Int>, visits: [Visit], watched: Size) {
   require watched < tuner.penalties.size
   require (tuner.tallies(watched).round.total == 0) catch _ { false }
@@ -137,20 +137,30 @@ pub fn play_round(edit tuner: Tuner<Int>, visits: [Visit], watched: Size) {
   claim watched < tuner.penalties.size
     and tuner.penalties[watched].weight <= (old tuner).penalties[watched].weight
 
-  // If the round had a valid candidate, the weight falls, unless its settings forbid that.
+  // If the round had a valid candidate, the weight falls, unless its settings forbid that or all of
+  // the round's dead ends came before it was added.
   spec before = (old tuner).penalties[watched]
+  spec was_late = (old tuner).missed_the_dead_ends(watched)
   claim if (any visit in visits { visit.is_valid((old tuner).penalties.size) })
+      and (not was_late or any visit in visits { visit.is_counted_dead_end(old tuner) })
       and before.constraint.target_percent < 100
       and before.weight > before.constraint.min_weight {
     tuner.penalties[watched].weight < before.weight
   }
 
+  spec start = tuner
   for at, visit in visits {
     invariant tuner.tallies(watched).round.satisfied == tuner.tallies(watched).round.total
     invariant tuner.penalties[watched].constraint == before.constraint
     invariant tuner.penalties[watched].weight == before.weight
     invariant (tuner.tallies(watched).round.total > 0 and tuner.round_so_far is :had_valid)
       or every i in 0..at { not visits[i].is_valid(tuner.penalties.size) }
+
+    invariant tuner.penalties.size == start.penalties.size
+      and every i, each in tuner.penalties { each.weight == start.penalties[i].weight }
+
+    invariant not tuner.missed_the_dead_ends(watched)
+      or (was_late and every i in 0..at { not visits[i].is_counted_dead_end(start) })
 
     _ = tuner.report(visit.candidate, visit.cost, visit.violations, visit.is_dead_end) catch _ {
       continue
