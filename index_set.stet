@@ -181,3 +181,37 @@ proof fn reaches_bit(words: [u64], found: [Int], bit: Int) {
 
   if bit > 0 { reaches_bit(words, found, bit / 64) }
 }
+
+// A set's words depend only on its limit and its members, however it came by them.
+internal proof fn same_members_same_set(a: IndexSet, b: IndexSet) {
+  require a.limit == b.limit and every index in 0..a.limit { a.has(index) == b.has(index) }
+
+  claim identical(a, b)
+
+  same_words_from(a, b, 0)
+}
+
+// Each word holds indexes, or marks words that come after it.
+proof fn same_words_from(a: IndexSet, b: IndexSet, first: Int) {
+  require a.limit == b.limit and every index in 0..a.limit { a.has(index) == b.has(index) }
+  require first >= 0
+  decreases max(a.words.size - first, 0)
+
+  claim a.words.size == b.words.size
+  claim every word in first..a.words.size { a.words[word] == b.words[word] }
+
+  if first < a.words.size {
+    same_words_from(a, b, first + 1)
+    prove every bit in a.words.size..a.words.size + a.limit {
+      is_set(a.words, bit) == is_set(b.words, bit)
+    } by {
+      prove a.has(bit - a.words.size) == b.has(bit - a.words.size)
+    }
+
+    prove every k in 0..64 { has_bit(a.words[first], k) == has_bit(b.words[first], k) } by {
+      prove is_set(a.words, first * 64 + k) == is_set(b.words, first * 64 + k)
+    }
+
+    prove a.words[first] == b.words[first]
+  }
+}

@@ -8,7 +8,8 @@ part moves, proofs/sums
 
 import ./penalty
 import ./position {
-  Position, all_satisfied, are_sound, lists_broken, pairs_replace_violations, with_pairs,
+  Position, all_satisfied, are_sound, lists_broken, pairs_replace_violations,
+  same_violations_same_position, with_pairs,
 }
 import ./roster { Roster }
 import ./tally { Counts }
@@ -95,6 +96,7 @@ pub type Tuner<Candidate: Owned + Copy> {
   position_penalty: i128 = 0,
 }
   claim @position.violations.size == @penalties.size
+  claim @has_position() or breaks_nothing(@position.violations)
   claim @position_penalty == total_penalty(@penalties, @position.violations)
   // The score fitted in an Int at the last move, so no weights can make it overflow an i128.
   claim @position.violations.sum() <= u64.max_value()
@@ -431,6 +433,22 @@ pub spec fn Tuner.missed_the_dead_ends(self, constraint: Int) -> Bool {
   @reports.dead_ends > 0 and ((@tallies(constraint).dead_ends.total == 0) catch _ { false })
 }
 
+// Whether this is as `new` would make it from these arguments, apart from its position.
+internal spec fn Tuner.is_unreported(self, constraints: [Constraint], patience: Int) -> Bool {
+  @reports.overall == 0
+    and @best is none
+    and @patience == patience
+    and @round_so_far is :empty
+    and @penalties.size == constraints.size
+    and every i, constraint in constraints {
+      @penalties[i].constraint == constraint and @penalties[i].weight == constraint.start_weight
+    }
+}
+
+internal spec fn Tuner.is_placed_like(self, other: Tuner<Candidate>) -> Bool {
+  @position.cost == other.position.cost and if @has_position() { @full_list() == other.full_list() }
+}
+
 pub spec fn Tuner.can_score(self, cost: Int, violations: [Int]) -> Bool {
   violations.size == @penalties.size
     and (every violation in violations { violation >= 0 })
@@ -464,4 +482,19 @@ spec fn Change.is_between(self, before: [Penalty], after: [Penalty]) -> Bool {
     and @before == before[@constraint].weight
     and @after == after[@constraint].weight
     and @before != @after
+}
+
+internal proof fn unreported_tuners_are_identical(
+  a: Tuner<Int>,
+  b: Tuner<Int>,
+  constraints: [Constraint],
+  patience: Int,
+) {
+  require a.is_unreported(constraints, patience) and b.is_unreported(constraints, patience)
+  require a.is_placed_like(b)
+
+  claim identical(a, b)
+
+  same_violations_same_position(a.position, b.position)
+  prove a.penalties == b.penalties
 }

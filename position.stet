@@ -1,6 +1,6 @@
 // The cost and violations of the candidate that a search is at.
 
-import ./index_set { IndexSet, is_increasing }
+import ./index_set { IndexSet, is_increasing, same_members_same_set }
 
 // A constraint and its violation.
 pub type Pair = (Int, Int)
@@ -120,4 +120,13 @@ internal spec fn lists_broken(constraints: [Int], violations: [Int]) -> Bool {
       0 <= constraint < violations.size and violations[constraint] > 0
     })
     and every constraint, violation in violations { violation == 0 or constraints.has(constraint) }
+}
+
+// A position keeps no trace of the moves and additions that led to it.
+internal proof fn same_violations_same_position(a: Position, b: Position) {
+  require a.cost == b.cost and a.violations == b.violations
+
+  claim identical(a, b)
+
+  same_members_same_set(a.broken, b.broken)
 }

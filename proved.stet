@@ -2,7 +2,9 @@
 // caller gave, and not of the tuner's own counts. This file is only here for its proofs, and users
 // can't import it.
 
-import ./penalties { Constraint, Pair, Tuner, breaks_nothing }
+import ./penalties {
+  Constraint, Pair, Patience, Tuner, breaks_nothing, unreported_tuners_are_identical,
+}
 import ./position { pairs_replace_violations, with_pairs }
 
 pub data Visit { candidate: Int, cost: Int, violations: List<Int>, is_dead_end: Bool }
@@ -47,6 +49,48 @@ pub proof fn settings_are_in_range(settings: Constraint, tuner: Tuner<Int>) {
     settings.min_weight, settings.start_weight, settings.max_weight, settings.target_percent,
     settings.step_percent,
   )
+}
+
+// The calls that can change a tuner before its first report.
+pub type Setup =
+  | add(constraint: Constraint, violation: Int)
+  | set_position(cost: Int, pairs: List<Pair>)
+  | make_move(cost: Int, pairs: List<Pair>)
+  | end_round
+
+// Adding constraints before the first report is the same as starting with them. Once a twin that
+// did start with them is at the same position, or neither has one, nothing can tell the two apart.
+pub fn play_late_start(
+  first: [Constraint],
+  patience: Patience,
+  steps: [Setup],
+  twin_position: (Int, List<Pair>)?,
+) -> (Tuner<Int>, Tuner<Int>) {
+  claim if succeeds and result.0.is_placed_like(result.1) { identical(result.0, result.1) }
+
+  var tuner = Tuner<Int>.new(first, patience), constraints = copy first
+  for step in steps {
+    invariant tuner.is_unreported(constraints, patience)
+
+    match step {
+      :add(constraint, violation) => {
+        _ = tuner.add_constraint(constraint, violation) catch _ { continue }
+        constraints.push(constraint)
+      }
+      :set_position(cost, pairs) => _ = tuner.set_position(cost, pairs) catch _ { continue }
+      :make_move(cost, pairs) => _ = tuner.make_move(cost, pairs) catch _ { continue }
+      :end_round => _ = tuner.end_round()
+    }
+  }
+
+  var twin = Tuner<Int>.new(constraints, patience)
+  if twin_position is some((cost, pairs)) { _ = twin.set_position(cost, pairs) }
+
+  prove if tuner.is_placed_like(twin) { identical(tuner, twin) } by {
+    unreported_tuners_are_identical(tuner, twin, constraints, patience)
+  }
+
+  (tuner, twin)
 }
 
 // No report panics, whatever is in it, until there have been more than an Int can count.
