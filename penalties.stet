@@ -203,6 +203,7 @@ pub fn Tuner.add_constraint(edit self, constraint: Constraint, violation: Int = 
     @position.cost == old @position.cost and @full_list() == (old self).full_list() + [violation]
   }
 
+  proof penalty_is_bounded(@penalties, @full_list())
   number = @penalties.size
   added_penalty = i128(constraint.start_weight) * violation
   if violation != 0 {
@@ -370,7 +371,7 @@ pub fn Tuner.end_round(edit self) -> List<Change> {
   }
 
   claim every i in 0..@penalties.size { @tallies(i).starts_round_after((old self).tallies(i)) }
-  claim @round_so_far is :empty and @reports.dead_ends == 0
+  claim @round_so_far is :empty and not @has_dead_end()
   claim if old @round_so_far == :dry { @dry_rounds == old @dry_rounds + 1 }
   claim if old @round_so_far == :had_valid { @dry_rounds == 0 }
   claim if old @round_so_far == :empty { @dry_rounds == old @dry_rounds }
@@ -428,9 +429,11 @@ pub spec fn breaks_nothing(violations: [Int]) -> Bool {
 
 pub spec fn Tuner.report_count(self) -> Int { @reports.overall }
 
+internal spec fn Tuner.has_dead_end(self) -> Bool { @reports.dead_ends > 0 }
+
 // Whether this round has had dead ends, and all came before the constraint was added.
 pub spec fn Tuner.missed_the_dead_ends(self, constraint: Int) -> Bool {
-  @reports.dead_ends > 0 and ((@tallies(constraint).dead_ends.total == 0) catch _ { false })
+  @has_dead_end() and ((@tallies(constraint).dead_ends.total == 0) catch _ { false })
 }
 
 // Whether this is as `new` would make it from these arguments, apart from its position.

@@ -214,46 +214,58 @@ pub fn play_round(edit tuner: Tuner<Int>, visits: [Visit], watched: Size) {
   _ = tuner.end_round()
 }
 
+pub type RoundStep = visit(Visit) | add(constraint: Constraint, violation: Int)
+
 // In a round with a dead end, the other reports affect the weights only by whether one of them was
-// valid. So a twin that's told of just the dead ends, and of one valid candidate if the round had
-// any, ends the round with the same weights.
-pub fn play_twin_rounds(edit tuner: Tuner<Int>, edit twin: Tuner<Int>, visits: [Visit]) {
+// valid. So a twin that's told of just the dead ends and the additions, and of one valid candidate
+// if the round had any, ends the round with the same weights. Returns whether it had a dead end.
+pub fn play_twin_rounds(edit tuner: Tuner<Int>, edit twin: Tuner<Int>, steps: [RoundStep]) -> Bool {
   proved require identical(tuner, twin)
 
   claim tuner.penalties.size == twin.penalties.size
-  claim if any visit in visits { visit.is_counted_dead_end(old tuner) } {
+  claim if result {
     every i, each in tuner.penalties { each.weight == twin.penalties[i].weight }
   }
 
-  spec start = tuner
-  var had_valid = false
-  for at, visit in visits {
-    invariant tuner.penalties.size == start.penalties.size
-    invariant twin.penalties.size == start.penalties.size
+  var had_valid = false, had_dead_end = false
+  for step in steps {
+    invariant tuner.penalties.size == twin.penalties.size
     invariant every i, each in tuner.penalties {
-      each.constraint == twin.penalties[i].constraint
-        and tuner.tallies(i).dead_ends == twin.tallies(i).dead_ends
-        and each.weight == start.penalties[i].weight
-        and each.weight == twin.penalties[i].weight
+      each.constraint == twin.penalties[i].constraint and each.weight == twin.penalties[i].weight
     }
 
+    invariant agree_on_dead_ends(tuner, twin)
     invariant tuner.patience == twin.patience and tuner.dry_rounds == twin.dry_rounds
+    invariant tuner.is_placed_like(twin)
     invariant (tuner.round_so_far is :had_valid) == (had_valid or twin.round_so_far is :had_valid)
-    invariant (tuner.round_so_far is not :empty and twin.round_so_far is not :empty)
-      or every i in 0..at { not visits[i].is_counted_dead_end(start) }
-
-    invariant (every i in 0..tuner.penalties.size { tuner.tallies(i).dead_ends.total > 0 })
-      or every i in 0..at { not visits[i].is_counted_dead_end(start) }
-
-    if visit.is_dead_end {
-      _ = twin.report(visit.candidate, visit.cost, visit.violations, true) catch _ {}
+    invariant if had_dead_end {
+      tuner.round_so_far is not :empty
+        and twin.round_so_far is not :empty
+        and tuner.has_dead_end()
+        and twin.has_dead_end()
     }
 
-    _ = tuner.report(visit.candidate, visit.cost, visit.violations, visit.is_dead_end) catch _ {
-      continue
-    }
+    match step {
+      :add(constraint, violation) => {
+        _ = twin.add_constraint(constraint, violation) catch _ {}
+        _ = tuner.add_constraint(constraint, violation) catch _ {}
+        prove tuner.penalties.size == twin.penalties.size
+        prove agree_on_dead_ends(tuner, twin)
+      }
+      :visit(visit) => {
+        if visit.is_dead_end {
+          _ = twin.report(visit.candidate, visit.cost, visit.violations, true) catch _ {}
+        }
 
-    if visit.violations.all(violation => violation == 0) { had_valid = true }
+        _ = tuner.report(visit.candidate, visit.cost, visit.violations, visit.is_dead_end) catch _ {
+          continue
+        }
+
+        prove agree_on_dead_ends(tuner, twin)
+        if visit.is_dead_end { had_dead_end = true }
+        if visit.violations.all(violation => violation == 0) { had_valid = true }
+      }
+    }
   }
 
   if had_valid {
@@ -262,6 +274,7 @@ pub fn play_twin_rounds(edit tuner: Tuner<Int>, edit twin: Tuner<Int>, visits: [
 
   _ = tuner.end_round()
   _ = twin.end_round()
+  had_dead_end
 }
 
 // Once the dry rounds in a row reach the patience, no weight falls until a valid candidate is
@@ -288,12 +301,39 @@ pub fn play_dry_spell(edit tuner: Tuner<Int>, steps: [Step]) {
   }
 }
 
-// After any search, the best is a valid candidate that was reported, and no valid one was cheaper.
+// In a search that adds nothing, the best is a valid candidate that was reported, and no valid one
+// was cheaper.
 pub fn play_search(constraints: [Constraint], steps: [Step]) -> Tuner<Int> {
   claim knows_best_of(result, steps, constraints.size)
 
   var tuner = Tuner<Int>.new(constraints)
-  for step in steps {
+  play_from_no_best(edit tuner, steps)
+  tuner
+}
+
+// In any other, that's true of the reports since the last addition, whatever came before it. So the
+// best never breaks a constraint that was added.
+pub fn play_after_addition(
+  edit tuner: Tuner<Int>,
+  added: Constraint,
+  violation: Int,
+  steps: [Step],
+) {
+  claim if succeeds { knows_best_of(tuner, steps, (old tuner).penalties.size + 1) }
+
+  _ = tuner.add_constraint(added, violation)
+  play_from_no_best(edit tuner, steps)
+}
+
+fn play_from_no_best(edit tuner: Tuner<Int>, steps: [Step]) {
+  proved require tuner.best is none
+
+  claim knows_best_of(tuner, steps, (old tuner).penalties.size)
+
+  for at, step in steps {
+    invariant tuner.penalties.size == (old tuner).penalties.size
+    invariant knows_best_of(tuner, steps[..at], tuner.penalties.size)
+
     match step {
       :visit(visit) => {
         _ = tuner.report(visit.candidate, visit.cost, visit.violations, visit.is_dead_end) catch _ {
@@ -303,8 +343,6 @@ pub fn play_search(constraints: [Constraint], steps: [Step]) -> Tuner<Int> {
       :end_round => _ = tuner.end_round()
     }
   }
-
-  tuner
 }
 
 spec fn Visit.is_valid(self, constraint_count: Int) -> Bool {
@@ -313,6 +351,12 @@ spec fn Visit.is_valid(self, constraint_count: Int) -> Bool {
 
 spec fn Visit.is_counted_dead_end(self, tuner: Tuner<Int>) -> Bool {
   @is_dead_end and tuner.can_score(@cost, @violations)
+}
+
+spec fn agree_on_dead_ends(tuner: Tuner<Int>, twin: Tuner<Int>) -> Bool {
+  every i in 0..tuner.penalties.size {
+    (tuner.tallies(i).dead_ends == twin.tallies(i).dead_ends) catch _ { false }
+  }
 }
 
 spec fn knows_best_of(tuner: Tuner<Int>, steps: [Step], constraint_count: Int) -> Bool {
