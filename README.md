@@ -39,10 +39,11 @@ It prints `7 crates cost 3500`. demo/main.stet is a larger search, which compare
 | Call | What it does |
 |-|-|
 | `Tuner<Candidate>.new(constraints, patience = 5)` | Starts a search. `Candidate` is your own type, and a constraint is named by its index in the list. |
+| `add_constraint(constraint, violation = 0)` | [Adds a constraint](#adding-a-constraint-during-a-search) at any time, and returns its number. It forgets the best. |
 | `score(cost, violations)` | Returns the cost plus each violation times its weight. Lower is better. |
 | `report(candidate, cost, violations, is_dead_end)` | Counts a candidate that the search visited, and copies it if it's the best so far. Returns its `score` and `is_new_best`. |
 | `end_round()` | Adapts the weights, and returns a `Change { constraint, before, after }` for each that moved. Score any candidates that you kept again after it. |
-| `best` | The cheapest valid `candidate` that was reported and its `cost`, or none. |
+| `best` | The cheapest valid `candidate` that was reported since a constraint was last added, and its `cost`, or none. |
 | `patience`, `dry_rounds` | The search's [patience](#patience), and how many rounds in a row have ended with nothing valid. |
 | `round_so_far` | Whether this round is still `:empty`, is `:dry` so far, or `:had_valid`. |
 | `penalties[i]` | A constraint's settings, as `constraint`, and its present `weight`. |
@@ -128,6 +129,34 @@ A call that's refused changes nothing, and fails with a `Refusal`, for the first
 2. `:no_such_constraint(i)`, `:named_twice(i)` or `:negative_violation(i)`. The first faulty pair decides, checked in that order. `violation(i)` and `tallies(i)` can give the first of these too.
 3. `:score_too_large`, if the score doesn't fit in an Int. Only the finished position is judged, so the order of the pairs doesn't matter.
 
+## Adding a constraint during a search
+`add_constraint(constraint, violation = 0)` adds one at any time, even in mid-round, and returns its number, which is the next one free. `violation` is how far the position breaks it.
+
+```stet
+import local/penalties { Constraint, Tuner }
+
+fn main() {
+  var tuner = Tuner<Text>.new([Constraint {}, Constraint {}])
+  _ = tuner.set_position(50, [(0, 2)])
+
+  // A late registration makes two more exams clash, and they're in the same slot now.
+  clash = tuner.add_constraint(Constraint { start_weight: 30 }, violation: 1)
+  mended = tuner.try_move(50, [(clash, 0)])
+  Console.print("constraint {clash} takes the score from {mended} to {tuner.position_score()}")
+}
+```
+
+It prints `constraint 2 takes the score from 250 to 280`.
+
+- **It starts at its start weight.** From then on, a full list needs a violation for it, and pairs may name it.
+- **Its tallies start empty,** and count only later reports. When the round ends, [the usual rules](#how-a-weight-moves) move its weight by those. But if the round had dead ends, and all came before it was added, its weight stays.
+- **The best is forgotten,** since it may break the new constraint, and the next valid report is the new best whatever it costs. To keep the old one, read `best` first, and afterward report it with its new full list. That counts in the tallies, as any report does.
+- **The rest goes on as it was:** the other constraints' numbers, weights and tallies, the round and `dry_rounds`. So adding constraints before the first report is the same as starting with them.
+
+A violation of 0 needs no position, and is never refused. Any other is refused as a move's would be, for the first of `:no_position`, `:negative_violation(i)` and `:score_too_large` that applies, where `i` is the number that the constraint would have had. An addition that's refused changes nothing, and keeps the best.
+
+Most additions take no longer than a move of one pair. An occasional one, as the number of constraints doubles, takes time in proportion to that number.
+
 ## How a weight moves
 Each `Constraint` has its own settings.
 
@@ -142,6 +171,8 @@ When a round ends, the first of these that applies decides each weight:
 1. If the round's dead ends satisfied the constraint less often than its target, the weight is multiplied by `1 + step × distance`, and rounded up.
 2. If they satisfied it more often than its target, and the search's [patience](#patience) hasn't run out, the weight is divided by `1 + step × distance`, and rounded down. A round with no dead end goes by the rate over all of its reports.
 3. Otherwise it stays as it is.
+
+A constraint that was added in mid-round goes by the reports since then, and its weight stays if all of the round's dead ends came before it.
 
 The distance is between that rate and the target, rounded up to a whole percent. So with the defaults, a round's only dead end takes a weight of 100 to 120 if it breaks the constraint, and a round that always satisfies it takes 100 to 83.
 
@@ -178,24 +209,28 @@ The patience has these limits:
 - A report that's refused changes nothing. Any other is counted at once in each constraint's tallies, and changes no weight.
 - Whatever moves and rounds came before, the score of the position or of a move is exactly its full list's score, and it's refused as too large just when that is.
 - Reporting the position gives the same outcome as reporting its full list, and leaves the tuner just the same. So all that's said here of reports holds for both.
-- Only setting or moving changes the position. It then has the cost and the violations that you gave, and its other violations are 0 after setting, or as they were after a move. Neither changes a tally, a weight, the best or the dry rounds.
+- Only setting, moving or adding a constraint changes the position. After setting or moving, it has the cost and the violations that you gave, and its other violations are 0 after setting, or as they were after a move. Neither of those changes a tally, a weight, the best or the dry rounds.
 - The reads give the position's true cost and violations, and just the constraints that it breaks, in increasing order.
 - A call about the position is refused just when one of its reasons applies, and for the first that does. It then changes nothing.
+- An addition gets the next number, its start weight and empty tallies, and forgets the best. The position gains its violation, and is otherwise the same. So are the other constraints' weights and tallies, the round and the dry rounds.
+- An addition is refused just when one of its reasons applies, and for the first that does. It then changes nothing.
+- Every tally counts just the reports made since its constraint joined the search. It starts empty, each report adds itself, the end of a round empties those of the round and its dead ends, and nothing else changes it.
+- A tuner whose constraints were added before the first report is just the same as one that started with them, if both are at the same position or neither has one.
 - A tally's `percent()` is its share rounded down, or none if it's empty.
 - Only `end_round` changes a weight, and no call changes a constraint's settings or the patience.
 - A constraint that was satisfied throughout a round never gains weight.
-- When a round ends, each weight becomes exactly what the three rules give, or stops at its bound. It's never multiplied or divided by more than `1 + step`, apart from rounding. The changes that are returned are exactly those that were made.
+- When a round ends, each weight becomes exactly what the three rules give, or stops at its bound, but stays if all of the round's dead ends came before its constraint was added. It's never multiplied or divided by more than `1 + step`, apart from rounding. The changes that are returned are exactly those that were made.
 - `dry_rounds` counts as [Patience](#patience) says, and changes only when a round ends. Once it reaches the patience, no weight falls until a valid candidate is reported.
 - In a round with a dead end, the other reports affect the weights only by whether one of them was valid.
-- After any search, the best is a valid candidate that was reported, and no valid one was cheaper. Only a cheaper valid candidate replaces it.
+- After any search, the best is a valid candidate that was reported since a constraint was last added, and no valid one since then was cheaper. It's none only if there was no such report. Only a cheaper valid candidate replaces it, and only an addition forgets it.
 - No call of a `Tuner` panics, overflows or indexes out of range, short of 2^63 reports.
 
-**Where the proofs stop.** They're checked with Int as the type of candidate, and those about full lists with the demo's array too. The tuner never looks inside one. They take your reports on trust: "valid" means that every violation that you gave was 0, a move is taken to list every constraint that it changes, and a dead end is whatever you marked as one. They don't cover running out of memory, and they don't say that a search will find anything.
+**Where the proofs stop.** They're checked with Int as the type of candidate, and those about full lists with the demo's array too. The tuner never looks inside one. They take your reports on trust: "valid" means that every violation that you gave was 0, a move is taken to list every constraint that it changes, an addition to give the position's true violation, and a dead end is whatever you marked as one. They don't cover running out of memory, and they don't say that a search will find anything.
 
 **Checked at run time.** Building a `Constraint` with a setting that's out of range panics, and so does starting a search with a patience below 1.
 
 **Only tested:**
 - The defaults, the wording of each `Problem` and `Refusal`, and the examples above.
 - How long calls take, by searches with half a million constraints, and that only a new best is copied.
-- That tuners are `==` if they differ only in the moves that took them to the same position.
+- That tuners that have had reports are `==` if they differ only in the moves that took them to the same position.
 - That the rate settles near its target, with one constraint, that the demo's search does well, with three, and that the [two larger searches](#patience) find valid candidates. None of those is promised for every search.

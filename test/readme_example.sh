@@ -25,3 +25,4 @@ run_example() {
 
 run_example 1 "7 crates cost 3500"
 run_example 2 "slots [2, 0, 1, 0, 1] cost 600"
+run_example 3 "constraint 2 takes the score from 250 to 280"
