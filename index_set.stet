@@ -204,12 +204,6 @@ proof fn same_words_from(a: IndexSet, b: IndexSet, first: Int) {
     same_words_from(a, b, first + 1)
     prove every bit in a.words.size..a.words.size + a.limit {
       is_set(a.words, bit) == is_set(b.words, bit)
-    } by {
-      prove a.has(bit - a.words.size) == b.has(bit - a.words.size)
-    }
-
-    prove every k in 0..64 { has_bit(a.words[first], k) == has_bit(b.words[first], k) } by {
-      prove is_set(a.words, first * 64 + k) == is_set(b.words, first * 64 + k)
     }
 
     prove a.words[first] == b.words[first]

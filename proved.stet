@@ -235,7 +235,6 @@ pub fn play_twin_rounds(edit tuner: Tuner<Int>, edit twin: Tuner<Int>, steps: [R
     }
 
     invariant agree_on_dead_ends(tuner, twin)
-    invariant tuner.patience == twin.patience and tuner.dry_rounds == twin.dry_rounds
     invariant tuner.is_placed_like(twin)
     invariant (tuner.round_so_far is :had_valid) == (had_valid or twin.round_so_far is :had_valid)
     invariant if had_dead_end {
@@ -331,7 +330,6 @@ fn play_from_no_best(edit tuner: Tuner<Int>, steps: [Step]) {
   claim knows_best_of(tuner, steps, (old tuner).penalties.size)
 
   for at, step in steps {
-    invariant tuner.penalties.size == (old tuner).penalties.size
     invariant knows_best_of(tuner, steps[..at], tuner.penalties.size)
 
     match step {
