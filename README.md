@@ -202,30 +202,43 @@ The patience has these limits:
 - **No setting is sure to find a valid candidate,** even if there is one.
 
 ## What's proved
-- Every weight is a positive whole number within its bounds.
+**Weights and rounds**
 - Any settings in the ranges above can start a search, and a `Constraint` or a `Tuner` never holds any others.
-- A score is the cost plus each violation times its weight. A candidate that breaks nothing scores exactly its cost, and one that breaks something scores more.
-- A full list is refused only for its three reasons, and the `Problem` is one that it really has: the true counts, the first constraint with a negative violation, or a score that's too large.
-- A report that's refused changes nothing. Any other is counted at once in each constraint's tallies, and changes no weight.
-- Whatever moves and rounds came before, the score of the position or of a move is exactly its full list's score, and it's refused as too large just when that is.
-- Reporting the position gives the same outcome as reporting its full list, and leaves the tuner just the same. So all that's said here of reports holds for both.
-- Only setting, moving or adding a constraint changes the position. After setting or moving, it has the cost and the violations that you gave, and its other violations are 0 after setting, or as they were after a move. Neither of those changes a tally, a weight, the best or the dry rounds.
-- The reads give the position's true cost and violations, and just the constraints that it breaks, in increasing order.
-- A call about the position is refused just when one of its reasons applies, and for the first that does. It then changes nothing.
-- An addition gets the next number, its start weight and empty tallies, and forgets the best. The position gains its violation, and is otherwise the same. So are the other constraints' weights and tallies, the round and the dry rounds.
-- An addition is refused just when one of its reasons applies, and for the first that does. It then changes nothing.
-- Every tally counts just the reports made since its constraint joined the search. It starts empty, each report adds itself, the end of a round empties those of the round and its dead ends, and nothing else changes it.
-- A tuner whose constraints were added before the first report is just the same as one that started with them, if both are at the same position or neither has one.
-- A tally's `percent()` is its share rounded down, or none if it's empty.
+- Every weight is a positive whole number within its bounds.
 - Only `end_round` changes a weight, and no call changes a constraint's settings or the patience.
 - A constraint that was satisfied throughout a round never gains weight.
-- When a round ends, each weight becomes exactly what the three rules give, or stops at its bound, but stays if all of the round's dead ends came before its constraint was added. It's never multiplied or divided by more than `1 + step`, apart from rounding. The changes that are returned are exactly those that were made.
+- When a round ends, each weight becomes exactly what [the three rules](#how-a-weight-moves) give, or stops at its bound. But if the round had dead ends, and all came before a constraint was added, its weight stays.
+- A round never multiplies or divides a weight by more than `1 + step`, apart from rounding. The changes that are returned are exactly those that were made.
 - `dry_rounds` counts as [Patience](#patience) says, and changes only when a round ends. Once it reaches the patience, no weight falls until a valid candidate is reported.
 - In a round with a dead end, the other reports affect the weights only by whether one of them was valid.
-- After any search, the best is a valid candidate that was reported since a constraint was last added, and no valid one since then was cheaper. It's none only if there was no such report. Only a cheaper valid candidate replaces it, and only an addition forgets it.
-- No call of a `Tuner` panics, overflows or indexes out of range, short of 2^63 reports.
 
-**Where the proofs stop.** They're checked with Int as the type of candidate, and those about full lists with the demo's array too. The tuner never looks inside one. They take your reports on trust: "valid" means that every violation that you gave was 0, a move is taken to list every constraint that it changes, an addition to give the position's true violation, and a dead end is whatever you marked as one. They don't cover running out of memory, and they don't say that a search will find anything.
+**Scores, tallies and the best**
+- A score is the cost plus each violation times its weight. A candidate that breaks nothing scores exactly its cost, and one that breaks something scores more.
+- A full list is refused just when it's the wrong length, has a negative violation or scores too much for an Int. The `Problem` names the first of its faults.
+- Every tally counts just the reports made since its constraint joined the search, and counts each at once. Ending a round empties the `round` and `dead_ends` tallies.
+- A tally's `percent()` is its share rounded down, or none if it's empty.
+- The best is the cheapest valid candidate that was reported since a constraint was last added, or none if there was no such report. Only a cheaper valid candidate replaces it, and only an addition forgets it.
+
+**The position**
+- Whatever came before, the position or a move scores exactly what its full list would. If one is too large, so is the other.
+- Reporting the position does just what reporting its full list would, so each rule about reports holds for both.
+- After setting or moving, the position has the cost and the violations that you gave. Setting makes its other violations 0, and moving keeps them.
+- Only setting, moving or adding a constraint changes the position. Setting and moving never change a tally, a weight, the best or the dry rounds.
+- Reading the position gives its true cost and violations, and just the constraints that it breaks, in increasing order.
+
+**Adding a constraint**
+- A new constraint gets the next number, its start weight and empty tallies. The position gains the violation that you gave, and the best is forgotten.
+- The rest of the position stays as it was. So do the other constraints' weights and tallies, the round and the dry rounds.
+- Adding constraints before the first report gives just the same tuner as starting with them, once both are at the same position or if neither has one.
+
+**Refusals and panics**
+- An addition, or a call about the position, is refused just when one of the reasons above applies, and for the first that does.
+- A call that's refused changes nothing.
+- Given settings that are in range, no call of a `Tuner` panics, overflows or indexes out of range, short of 2^63 reports.
+
+**Where the proofs stop.** They take your word: "valid" means that every violation that you gave was 0, and a dead end is whatever you marked as one. They can't tell if a move leaves out a constraint that it changes, or if an addition gives the wrong violation. They don't cover running out of memory, and they don't say that a search will find anything. They're checked with Int as the type of candidate, and those about full lists with the demo's array too. The tuner never looks inside a candidate.
+
+**The proofs pass in this folder, but may not in your project.** Stet checks some of them again there, and at present your `stet release` or `stet prove` can fail on a line of this package. The second and third examples above work with `stet run` and `stet build`, but can't be released. [REVIEWS.md](REVIEWS.md) has the cases.
 
 **Checked at run time.** Building a `Constraint` with a setting that's out of range panics, and so does starting a search with a patience below 1.
 
