@@ -48,3 +48,22 @@ A user's `stet prove` now fails in the same way, at penalties.stet:111, if the p
 - Speed, with up to 4 million constraints that were added late and broken, pairs with evenly spaced numbers, and a large candidate that ties. Times grew about in proportion, and the README's 0.2 seconds held.
 - Bad settings, by editing a field and from JSON, a patience of 0, and writing to a tuner's fields. All were refused.
 - Candidates that hold floats, Maps and functions, and changing one after it became the best. The best kept its own copy.
+
+## 2027-01-09, a second review, at b8de967
+No new bug. The code is as it was in the review above, and its bugs are still open: the README's second and third examples still can't be released. From an empty cache, both stopped at proofs/sums.stet:40 this time.
+
+### For the owner to decide
+- **A search can stop for good on a problem that has a valid candidate.** While fading is held, weights only rise. Once those of the broken constraints are at `max_weight`, `end_round` changes nothing, and a local search stays at the same dead end. That follows the rules, and the README says that no setting is sure to find a valid candidate. But it only warns of weights at their bounds for "a problem with no valid candidate", so a user could take this for one.
+  - **Input:** `timetable_exams` in tests/many_constraints.tests, whose problems all have a valid timetable, with 120 exams, 1,000 clashes, `random.new(7)` and the default settings.
+  - **Seen:** no weight changes after round 10,256. At round 30,000 there's no best, and three constraints are broken, each at 1,000,000,000. With a `max_weight` of 10^16, round 14,466 ends valid.
+  - **With 300 exams, 4 slots and 1,260 clashes,** seeds 1 to 10 all stop like that, between rounds 6,400 and 7,300. A `max_weight` of 10^16 only puts it off to about round 14,000. A `step_percent` of 4 solves three of them, and the other seven stop later.
+  - Should the weights come down together when they reach their bounds, or should the README say how to notice this and start again?
+
+### What else was tried
+- **Problems built from a known answer.** Of 80 timetables, up to 680 exams and 30,000 clashes, the defaults found a valid one for all but the 11 above. In 40 of them the caller kept its own scores from the returned changes, and those matched `make_move` at every step.
+- **A routing search that adds each forbidden loop as it meets it,** on 30 maps of 12 towns. After every report, the best was a whole tour, and the cheapest since the last addition. It ended at the true optimum on 3 maps, and within 25% of it on the rest.
+- **Other targets.** 200,000 random calls gave the same answers and refusals from `stet build`, `stet run`, `--lib js` and `--lib wasm`. They had numbers near 2^32, 2^53 and 2^63.
+- **"Today's calls mustn't get noticeably slower."** `score`, `report`, `end_round` and `new` were timed against 869cfdf and 0558879, and setting, trying, making and reporting a position and `tallies` against 0558879, with up to a million constraints. Only `new` was clearly slower than at 869cfdf, by some 20 ns with one constraint. Ending rounds of 30,000 constraints takes 7% more instructions than at 0558879, which is lost in the noise.
+- **Older programs,** against four versions of the package: a tuner in a constant, `new` as a function value, `uses nothing`, each `must` line, and generated settings in a user's test. Each compiles now if it did before. One answer differs: since tallies left `Penalty`, a report that breaks nothing leaves `penalties` equal to what it was.
+- **Sharing and borrowing.** Eight tasks made 400,000 reports to one tuner through a shared port, and none was lost. Passing a tuner its own best or its own settings, and moving while looping over `broken_constraints()`, took no longer with ten times the constraints.
+- **Shipping.** `stet publish` and a user's `stet prove deps` pass. In a user's project, the demo releases, and so does the first example, also with a Text as its candidate or a List as its violations.
