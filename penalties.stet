@@ -105,7 +105,7 @@ pub type Tuner<Candidate: Owned + Copy> {
   }
   claim @roster.size() == @penalties.size
     and @roster.is_kept_for(@reports)
-    and every i, each in @penalties { @roster.seen_by(i, @reports).includes(each.breaks) }
+    and every i, each in @penalties { @roster.has_seen(i, @reports, each.breaks) }
   // Each dry round took a report that broke a constraint, so the count can't overflow.
   claim @dry_rounds >= 0 and if @round_so_far is :dry { not @penalties.is_empty() }
   claim @dry_rounds + (if @round_so_far is :dry { 1 } else { 0 }) <= @reports.overall

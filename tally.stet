@@ -38,7 +38,9 @@ internal fn Counts.start_round(edit self) { (@round, @dead_ends) = (0, 0) }
 
 // Returns the reports that were made after some earlier ones.
 internal fn Counts.since(self, earlier: Counts) -> Counts {
-  proved require @follows(earlier)
+  // A `proved require` would stop a user's claim from naming `Tuner.tallies` without running it.
+  require earlier.dead_ends <= @dead_ends
+  require @dead_ends - earlier.dead_ends <= @round - earlier.round <= @overall - earlier.overall
 
   Counts {
     round: @round - earlier.round,
