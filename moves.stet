@@ -18,7 +18,7 @@ pub fn Tuner.set_position(edit self, cost: Int, pairs: [Pair]) -> Int fails Refu
   @check_pairs(pairs)
   proof position_adds_up(@penalties, pairs)
   proof penalty_is_bounded(@penalties, full_list)
-  score = @add_penalties(cost, pairs)
+  score = add_penalties(@penalties, cost, pairs)
   @position.mend_all()
   @position.move(cost, pairs)
   @position_penalty = i128(score) - cost
@@ -39,19 +39,10 @@ pub fn Tuner.try_move(self, cost: Int, pairs: [Pair]) -> Int fails Refusal {
   @check_pairs(pairs)
   proof penalty_is_bounded(@penalties, @full_list())
   proof move_adds_up(@penalties, @full_list(), pairs)
-  proof replaced_is_part_of_total(@penalties, @full_list(), pairs)
 
   // The old violations all come off first, so that only the finished position can be too large.
-  var kept = @position_penalty
-  for at, (constraint, _) in pairs {
-    invariant kept == @position_penalty - penalty_replaced(@penalties, @full_list(), pairs[..at])
-    invariant kept >= 0
-
-    proof replaced_is_part_of_total(@penalties, @full_list(), pairs[..at + 1])
-    kept -= i128(@penalties[constraint].weight) * @position.violations[constraint]
-  }
-
-  @add_penalties(kept + cost, pairs)
+  kept = penalty_kept(@penalties, @position.violations, @position_penalty, pairs)
+  add_penalties(@penalties, kept + cost, pairs)
 }
 
 // Makes a move, and returns the position's new score. This counts nothing.
@@ -117,17 +108,7 @@ pub fn Tuner.report_position(edit self, candidate: Candidate, is_dead_end: Bool)
   score = @position_score()
   broken = @position.broken_constraints()
   is_new_best = @count_report(candidate, @position_cost(), broken.is_empty(), is_dead_end)
-  spec counted = self
-  for at, constraint in broken {
-    invariant @penalties.size == counted.penalties.size
-    invariant every k, each in @penalties {
-      each.has_counted(counted.penalties[k], broken[..at].has(k), is_dead_end)
-    }
-
-    prove not broken[..at].has(constraint)
-    @penalties[constraint].record_break(is_dead_end)
-  }
-
+  count_broken(edit @penalties, broken, is_dead_end)
   Outcome { score, is_new_best }
 }
 
@@ -220,22 +201,60 @@ fn Tuner.check_pairs(self, pairs: [Pair]) fails Refusal {
   }
 }
 
+fn count_broken(edit penalties: [Penalty], broken: [Int], is_dead_end: Bool) {
+  proved require is_increasing(broken)
+    and every constraint in broken { 0 <= constraint < penalties.size }
+
+  claim every i, each in penalties {
+    each.has_counted(old penalties[i], broken.has(i), is_dead_end)
+  }
+
+  for at, constraint in broken {
+    invariant every i, each in penalties {
+      each.has_counted(old penalties[i], broken[..at].has(i), is_dead_end)
+    }
+
+    prove not broken[..at].has(constraint)
+    penalties[constraint].record_break(is_dead_end)
+  }
+}
+
+// Returns what's left of a full list's penalty without the constraints that the pairs name.
+fn penalty_kept(penalties: [Penalty], violations: [Int], total: i128, pairs: [Pair]) -> i128 {
+  proved require is_full_list(penalties, violations) and are_sound(pairs, penalties.size)
+  proved require total == total_penalty(penalties, violations)
+
+  claim result == total - penalty_replaced(penalties, violations, pairs) and 0 <= result <= total
+
+  proof replaced_is_part_of_total(penalties, violations, pairs)
+  var kept = total
+  for at, (constraint, _) in pairs {
+    invariant kept == total - penalty_replaced(penalties, violations, pairs[..at])
+    invariant kept >= 0
+
+    proof replaced_is_part_of_total(penalties, violations, pairs[..at + 1])
+    kept -= i128(penalties[constraint].weight) * violations[constraint]
+  }
+
+  kept
+}
+
 // Adds each pair's violation times its weight to a score. No term is negative, so once the sum is
 // too large, so is the finished one.
-fn Tuner.add_penalties(self, start: i128, pairs: [Pair]) -> Int fails Refusal {
-  proved require are_sound(pairs, @penalties.size) and start >= Int.min_value()
+fn add_penalties(penalties: [Penalty], start: i128, pairs: [Pair]) -> Int fails Refusal {
+  proved require are_sound(pairs, penalties.size) and start >= Int.min_value()
 
-  spec total = start + penalty_of_pairs(@penalties, pairs)
+  spec total = start + penalty_of_pairs(penalties, pairs)
   claim if total <= Int.max_value() { succeeds and result == total } else { fails :score_too_large }
 
-  prove penalty_of_pairs(@penalties, pairs) >= 0
+  prove penalty_of_pairs(penalties, pairs) >= 0
   var score = Int.of(start) else fail :score_too_large
   for at, (constraint, violation) in pairs {
-    invariant score == start + penalty_of_pairs(@penalties, pairs[..at])
+    invariant score == start + penalty_of_pairs(penalties, pairs[..at])
 
-    prove penalty_of_pairs(@penalties, pairs[..at + 1]) <= penalty_of_pairs(@penalties, pairs)
+    prove penalty_of_pairs(penalties, pairs[..at + 1]) <= penalty_of_pairs(penalties, pairs)
     score =
-      Int.of(i128(@penalties[constraint].weight) * violation + score) else fail :score_too_large
+      Int.of(i128(penalties[constraint].weight) * violation + score) else fail :score_too_large
   }
 
   score

@@ -2,10 +2,14 @@
 
 pub module
 
+// Each user's release checks Tuner's methods against this line again, for its own type of
+// candidate. So an index or a sum that takes a claim to prove goes in a function that isn't
+// generic.
 must only panic explicitly
 
 part moves, proofs/sums
 
+import ./index_set { is_increasing }
 import ./penalty
 import ./position {
   Position, all_satisfied, are_sound, lists_broken, pairs_replace_violations,
@@ -205,17 +209,17 @@ pub fn Tuner.add_constraint(edit self, constraint: Constraint, violation: Int = 
 
   proof penalty_is_bounded(@penalties, @full_list())
   number = @penalties.size
-  added_penalty = i128(constraint.start_weight) * violation
   if violation != 0 {
-    @check_position()
+    cost = @position_cost()
     if violation < 0 { fail :negative_violation(number) }
-    if added_penalty + @position_score() > Int.max_value() { fail :score_too_large }
+    added_penalty = i128(constraint.start_weight) * violation
+    new_score = Int.of(added_penalty + @position_score()) else fail :score_too_large
+    @position_penalty = i128(new_score) - cost
   }
 
   @penalties.push(Penalty.new(constraint))
   @roster.add(@reports)
   @position.add_constraint(violation)
-  @position_penalty += added_penalty
   @best = none
   number
 }
@@ -297,13 +301,20 @@ pub fn Tuner.report(
   score = @score(cost, violations)
   is_valid = violations.all(violation => violation == 0)
   is_new_best = @count_report(candidate, cost, is_valid, is_dead_end)
-  for i, violation in violations {
-    invariant @penalties.size == violations.size
+  count_violations(edit @penalties, violations, is_dead_end)
+  Outcome { score, is_new_best }
+}
 
-    if violation > 0 { @penalties[i].record_break(is_dead_end) }
+fn count_violations(edit penalties: [Penalty], violations: [Int], is_dead_end: Bool) {
+  proved require violations.size == penalties.size
+
+  claim every i, each in penalties {
+    each.has_counted(old penalties[i], violations[i] > 0, is_dead_end)
   }
 
-  Outcome { score, is_new_best }
+  for i, violation in violations {
+    if violation > 0 { penalties[i].record_break(is_dead_end) }
+  }
 }
 
 // Does the part of a report that isn't about any one constraint, and returns whether the candidate
