@@ -242,10 +242,10 @@ fn penalty_kept(penalties: [Penalty], violations: [Int], total: i128, pairs: [Pa
 // Adds each pair's violation times its weight to a score. No term is negative, so once the sum is
 // too large, so is the finished one.
 fn add_penalties(penalties: [Penalty], start: i128, pairs: [Pair]) -> Int fails Refusal {
-  proved require are_sound(pairs, penalties.size) and start >= Int.min_value()
+  proved require are_sound(pairs, penalties.size) and start >= min_int
 
   spec total = start + penalty_of_pairs(penalties, pairs)
-  claim if total <= Int.max_value() { succeeds and result == total } else { fails :score_too_large }
+  claim if total <= max_int { succeeds and result == total } else { fails :score_too_large }
 
   prove penalty_of_pairs(penalties, pairs) >= 0
   var score = Int.of(start) else fail :score_too_large
@@ -263,17 +263,17 @@ fn add_penalties(penalties: [Penalty], start: i128, pairs: [Pair]) -> Int fails 
 // Works out the position's penalty afresh, for when the weights have changed.
 fn add_up_penalty(penalties: [Penalty], position: Position) -> i128 {
   proved require position.violations.size == penalties.size
-  proved require position.violations.sum() <= u64.max_value()
+  proved require position.violations.sum() <= max_u64
 
   claim result == total_penalty(penalties, position.violations)
 
   var total = i128(0)
   for i, violation in position.violations {
     invariant total == total_penalty(penalties, position.violations[..i])
-    invariant 0 <= total <= Int.max_value() * position.violations[..i].sum()
+    invariant 0 <= total <= max_int * position.violations[..i].sum()
 
-    prove position.violations[..i].sum() + violation <= u64.max_value()
-    prove penalties[i].weight * violation <= Int.max_value() * violation
+    prove position.violations[..i].sum() + violation <= max_u64
+    prove penalties[i].weight * violation <= max_int * violation
     if violation > 0 { total += i128(penalties[i].weight) * violation }
   }
 
@@ -304,7 +304,7 @@ spec fn Tuner.is_first_refusal(
   full_list: [Int],
 ) -> Bool {
   if are_sound(pairs, @penalties.size) {
-    refusal is :score_too_large and cost + total_penalty(@penalties, full_list) > Int.max_value()
+    refusal is :score_too_large and cost + total_penalty(@penalties, full_list) > max_int
   } else {
     @is_first_fault(refusal, pairs)
   }

@@ -81,6 +81,12 @@ pub data Outcome { score: Int, is_new_best: Bool }
 // A weight that moved when a round ended. The constraint is named by its index.
 pub data Change { constraint: Int, before: Weight, after: Weight }
 
+// Claims name these and don't call the functions. If a user's program builds one of those, Stet no
+// longer knows that a claim which calls it returns, and won't use that claim for a `must` line.
+const min_int = Int.min_value()
+const max_int = Int.max_value()
+const max_u64 = u64.max_value()
+
 // Holds the weights for one search, and the best that it has found. Candidate is your own type for
 // a solution, which the tuner never looks inside.
 pub type Tuner<Candidate: Owned + Copy> {
@@ -103,7 +109,7 @@ pub type Tuner<Candidate: Owned + Copy> {
   claim @has_position() or breaks_nothing(@position.violations)
   claim @position_penalty == total_penalty(@penalties, @position.violations)
   // The score fitted in an Int at the last move, so no weights can make it overflow an i128.
-  claim @position.violations.sum() <= u64.max_value()
+  claim @position.violations.sum() <= max_u64
   claim every pub method except [set_position, make_move, add_constraint] {
     identical(@position, old @position)
   }
@@ -186,7 +192,7 @@ pub fn Tuner.add_constraint(edit self, constraint: Constraint, violation: Int = 
     fails :no_position
   } else if violation < 0 {
     fails refusal and refusal == :negative_violation(old @penalties.size)
-  } else if score > Int.max_value() {
+  } else if score > max_int {
     fails :score_too_large
   } else {
     succeeds
@@ -248,7 +254,7 @@ pub fn Tuner.score(self, cost: Int, violations: [Int]) -> Int fails Problem {
     // A negative one isn't taken as 0, since it could be an equality that's broken from below.
     if violation < 0 { fail :negative_violation(i) }
     score += i128(@penalties[i].weight) * violation
-    if score > Int.max_value() { fail :score_too_large }
+    if score > max_int { fail :score_too_large }
   }
 
   Int(score)
@@ -466,7 +472,7 @@ internal spec fn Tuner.is_placed_like(self, other: Tuner<Candidate>) -> Bool {
 pub spec fn Tuner.can_score(self, cost: Int, violations: [Int]) -> Bool {
   violations.size == @penalties.size
     and (every violation in violations { violation >= 0 })
-    and cost + total_penalty(@penalties, violations) <= Int.max_value()
+    and cost + total_penalty(@penalties, violations) <= max_int
 }
 
 // Whether the candidate really has this problem, and no earlier one. The count is checked first,
@@ -479,10 +485,10 @@ pub spec fn Tuner.is_first_problem(self, problem: Problem, cost: Int, violations
       and 0 <= at < violations.size
       and violations[at] < 0
       and (every i in 0..at { violations[i] >= 0 })
-      and cost + total_penalty(@penalties, violations[..at]) <= Int.max_value()
+      and cost + total_penalty(@penalties, violations[..at]) <= max_int
     :score_too_large => violations.size == @penalties.size and any last in 0..violations.size {
       (every i in 0..=last { violations[i] >= 0 })
-        and cost + total_penalty(@penalties, violations[..last + 1]) > Int.max_value()
+        and cost + total_penalty(@penalties, violations[..last + 1]) > max_int
     }
   }
 }

@@ -20,14 +20,14 @@ proof fn penalty_is_bounded(penalties: [Penalty], violations: [Int]) {
   decreases violations.size
 
   claim 0 <= violations.sum() <= total_penalty(penalties, violations)
-  claim total_penalty(penalties, violations) <= Int.max_value() * violations.sum()
+  claim total_penalty(penalties, violations) <= max_int * violations.sum()
 
   if violations.size > 0 {
     last = violations.size - 1
     penalty_is_bounded(penalties[..last], violations[..last])
     prove violations[last]
       <= penalties[last].weight * violations[last]
-      <= Int.max_value() * violations[last]
+      <= max_int * violations[last]
     prove total_penalty(penalties, violations)
       == total_penalty(penalties[..last], violations[..last])
         + penalties[last].weight * violations[last]
