@@ -223,8 +223,14 @@ pub fn Tuner.add_constraint(edit self, constraint: Constraint, violation: Int = 
     @position_penalty = i128(new_score) - cost
   }
 
+  proof addition_adds_up(@penalties, @full_list(), Penalty.new(constraint), violation)
   @penalties.push(Penalty.new(constraint))
   @roster.add(@reports)
+  prove @roster.seen_by(number, @reports).overall == 0
+  prove every i in 0..number {
+    @roster.seen_by(i, @reports) == (old @roster).seen_by(i, @reports)
+  }
+
   @position.add_constraint(violation)
   @best = none
   number
@@ -251,9 +257,14 @@ pub fn Tuner.score(self, cost: Int, violations: [Int]) -> Int fails Problem {
   // This is an i128 since a negative cost can make room for a penalty that an Int wouldn't hold.
   var score = i128(cost)
   for i, violation in violations {
+    invariant score == cost + total_penalty(@penalties, violations[..i])
+    invariant every k in 0..i { violations[k] >= 0 }
+
     // A negative one isn't taken as 0, since it could be an equality that's broken from below.
     if violation < 0 { fail :negative_violation(i) }
     score += i128(@penalties[i].weight) * violation
+    prove score == cost + total_penalty(@penalties, violations[..i + 1])
+    prove if score > max_int { @is_first_problem(:score_too_large, cost, violations) }
     if score > max_int { fail :score_too_large }
   }
 
@@ -308,6 +319,7 @@ pub fn Tuner.report(
   is_valid = violations.all(violation => violation == 0)
   is_new_best = @count_report(candidate, cost, is_valid, is_dead_end)
   count_violations(edit @penalties, violations, is_dead_end)
+  proof same_weights_same_penalty(@penalties, old @penalties, @position.violations)
   Outcome { score, is_new_best }
 }
 
@@ -422,8 +434,35 @@ pub fn Tuner.end_round(edit self) -> List<Change> {
 
   var changes = List<Change>()
   for constraint in 0..@penalties.size {
+    invariant @penalties.size == old @penalties.size
+    invariant every i in constraint..@penalties.size { @penalties[i] == old @penalties[i] }
+    invariant every i in 0..constraint {
+      @penalties[i].starts_round_after(old @penalties[i], may_fade)
+    }
+
+    invariant every i in 0..constraint {
+      if (old self).missed_the_dead_ends(i) {
+        @penalties[i].weight == (old @penalties[i]).weight
+      } else if may_fade {
+        @penalties[i].has_adapted(old @penalties[i], (old self).tallies(i))
+      } else {
+        @penalties[i].has_adapted_without_fading(old @penalties[i], (old self).tallies(i))
+      }
+    }
+
+    invariant every i in 1..changes.size { changes[i - 1].constraint < changes[i].constraint }
+    invariant every change in changes {
+      change.constraint < constraint and change.is_between(old @penalties, @penalties)
+    }
+
+    invariant every i in 0..constraint {
+      @penalties[i].weight == (old @penalties[i]).weight
+        or any change in changes { change.constraint == i }
+    }
+
     before = @penalties[constraint].weight
     tallies = @roster.seen_by(constraint, @reports).tallies(@penalties[constraint].breaks)
+    prove tallies == (old self).tallies(constraint)
 
     // Its other reports can't stand in for dead ends that it was added too late for.
     was_too_late = @reports.dead_ends > 0 and tallies.dead_ends.total == 0

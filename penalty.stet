@@ -46,7 +46,10 @@ internal fn Penalty.end_round(edit self, tallies: Tallies, may_fade: Bool) {
     @has_adapted_without_fading(old self, tallies)
   }
 
-  claim @is_within_a_step_of(old @weight)
+  claim @constraint == old @constraint and @is_within_a_step_of(old @weight)
+  claim may_fade or @weight >= old @weight
+  claim tallies.dead_ends.satisfied < tallies.dead_ends.total or @weight <= old @weight
+  claim may_fade or tallies.dead_ends.total > 0 or @weight == old @weight
   claim @breaks.round == 0 and @breaks.overall == old @breaks.overall
 
   @weight = @next_weight(tallies, may_fade)
@@ -107,6 +110,8 @@ pub spec fn Penalty.weight_by_the_rules(self, tallies: Tallies) -> Int {
 // Whether this is `before` after a round with these tallies, with its weight moved the right way
 // and by the right amount.
 pub spec fn Penalty.has_adapted(self, before: Penalty, tallies: Tallies) -> Bool {
+  opaque
+
   limits = before.constraint
   moved_rightly = if before.persists_at_dead_ends(tallies) {
     @weight >= min(before.weight + 1, limits.max_weight)
@@ -121,13 +126,27 @@ pub spec fn Penalty.has_adapted(self, before: Penalty, tallies: Tallies) -> Bool
 
 // The same while fading is held, when a weight rises as usual and otherwise stays as it is.
 pub spec fn Penalty.has_adapted_without_fading(self, before: Penalty, tallies: Tallies) -> Bool {
+  opaque
+
   @weight == max(before.weight, before.weight_by_the_rules(tallies))
     and @constraint == before.constraint
 }
 
 pub spec fn Penalty.is_within_a_step_of(self, other: Int) -> Bool {
+  opaque
+
   (@weight - 1) * 100 < other * (100 + @constraint.step_percent)
     and other * 100 < (@weight + 1) * (100 + @constraint.step_percent)
+}
+
+// What's true of `before` after a round, whichever rule moved its weight.
+internal spec fn Penalty.starts_round_after(self, before: Penalty, may_fade: Bool) -> Bool {
+  @constraint == before.constraint
+    and @breaks.round == 0
+    and @breaks.overall == before.breaks.overall
+    and @is_within_a_step_of(before.weight)
+    and (may_fade or @weight >= before.weight)
+    and (before.breaks.round > 0 or @weight <= before.weight)
 }
 
 // Whether this is `before`, with one more break counted if the report broke it.

@@ -23,6 +23,9 @@ internal fn Roster.add(edit self, reports: Counts) {
 }
 
 internal fn Roster.start_round(edit self) {
+  claim @on_time == old @on_time and @missed.size == old @missed.size
+  claim every i, each in @missed { each.round == 0 and each.overall == (old @missed[i]).overall }
+
   for edit each in @missed { each.start_round() }
 }
 

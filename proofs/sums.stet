@@ -41,6 +41,32 @@ proof fn one_violation_changes(penalties: [Penalty], violations: [Int], at: Int,
     == total_penalty(penalties, violations)
       - penalties[at].weight * violations[at]
       + penalties[at].weight * violation
+
+  changed = violations.with_item_at(at, violation)
+  sum_differs_at(
+    range_list(0, violations.size),
+    at,
+    i => penalties[i].weight * changed[i],
+    i => penalties[i].weight * violations[i],
+  )
+}
+
+proof fn same_weights_same_penalty(a: [Penalty], b: [Penalty], violations: [Int]) {
+  require violations.size <= min(a.size, b.size)
+  require every i in 0..violations.size { a[i].weight == b[i].weight }
+
+  claim total_penalty(a, violations) == total_penalty(b, violations)
+}
+
+proof fn addition_adds_up(penalties: [Penalty], violations: [Int], added: Penalty, violation: Int) {
+  require violations.size == penalties.size
+
+  claim total_penalty(penalties + [added], violations + [violation])
+    == total_penalty(penalties, violations) + added.weight * violation
+
+  same_weights_same_penalty(penalties + [added], penalties, violations)
+  prove total_penalty(penalties + [added], violations + [violation])
+    == total_penalty(penalties + [added], violations) + added.weight * violation
 }
 
 proof fn move_adds_up(penalties: [Penalty], violations: [Int], pairs: [Pair]) {
