@@ -201,6 +201,16 @@ The patience has these limits:
 - **A problem with no valid candidate stops fading for good,** unless the patience is very large. The weights of the constraints that its dead ends keep breaking climb to their upper bounds. A patience of `Int.max_value()` is never reached in practice.
 - **No setting is sure to find a valid candidate,** even if there is one.
 
+## Releasing and proving your program
+`stet release` and `stet prove` work on a program that uses this package, with nothing cached or saved. If your program has claims of its own, or says `must terminate` or `must not panic`, Stet proves what you rely on again for your type of candidate. That can take about a minute the first time.
+
+There's one limit. **`must not panic` refuses a plain call of `report` or `report_position`,** since the count of reports could overflow after 2^63 of them. Either say `must only panic explicitly` instead, or make each report in a function that begins with these lines, and show that its callers meet the first:
+
+```
+proved require tuner.report_count() < Int.max_value()
+claim never panics
+```
+
 ## What's proved
 **Weights and rounds**
 - Any settings in the ranges above can start a search, and a `Constraint` or a `Tuner` never holds any others.
@@ -238,12 +248,11 @@ The patience has these limits:
 
 **Where the proofs stop.** They take your word: "valid" means that every violation that you gave was 0, and a dead end is whatever you marked as one. They can't tell if a move leaves out a constraint that it changes, or if an addition gives the wrong violation. They don't cover running out of memory, and they don't say that a search will find anything. They're checked with Int as the type of candidate, and those about full lists with the demo's array too. The tuner never looks inside a candidate.
 
-**The proofs pass in this folder, but may not in your project.** Stet checks some of them again there, and at present your `stet release` or `stet prove` can fail on a line of this package. The second and third examples above work with `stet run` and `stet build`, but can't be released. [REVIEWS.md](REVIEWS.md) has the cases.
-
 **Checked at run time.** Building a `Constraint` with a setting that's out of range panics, and so does starting a search with a patience below 1.
 
 **Only tested:**
 - The defaults, the wording of each `Problem` and `Refusal`, and the examples above.
+- That your program can be released and proved. The scripts in test/ and slow/ try each call alone and all of them together, with four types of candidate, with claims and under each `must` line.
 - How long calls take, by searches with half a million constraints, and that only a new best is copied.
 - That tuners that have had reports are `==` if they differ only in the moves that took them to the same position.
 - That the rate settles near its target, with one constraint, that the demo's search does well, with three, and that the [two larger searches](#patience) find valid candidates. None of those is promised for every search.
