@@ -39,11 +39,11 @@ It prints `7 crates cost 3500`. demo/main.stet is a larger search, which compare
 | Call | What it does |
 |-|-|
 | `Tuner<Candidate>.new(constraints, patience = 5)` | Starts a search. `Candidate` is your own type, and a constraint is named by its index in the list. |
-| `add_constraint(constraint, violation = 0)` | [Adds a constraint](#adding-a-constraint-during-a-search) at any time, and returns its number. It forgets the best. |
+| `add_constraint(constraint, violation = 0, is_satisfied_by_best = false)` | [Adds a constraint](#adding-a-constraint-during-a-search) at any time, and returns its number. It forgets the best, unless you say that the best satisfies it. |
 | `score(cost, violations)` | Returns the cost plus each violation times its weight. Lower is better. |
 | `report(candidate, cost, violations, is_dead_end)` | Counts a candidate that the search visited, and copies it if it's the best so far. Returns its `score` and `is_new_best`. |
 | `end_round()` | Adapts the weights, and returns a `Change { constraint, before, after }` for each that moved. Score any candidates that you kept again after it. |
-| `best` | The cheapest valid `candidate` that was reported since a constraint was last added, and its `cost`, or none. |
+| `best` | The cheapest valid `candidate` that was reported since the best was last forgotten, and its `cost`, or none. |
 | `patience`, `dry_rounds` | The search's [patience](#patience), and how many rounds in a row have ended with nothing valid. |
 | `round_so_far` | Whether this round is still `:empty`, is `:dry` so far, or `:had_valid`. |
 | `penalties[i]` | A constraint's settings, as `constraint`, and its present `weight`. |
@@ -130,7 +130,7 @@ A call that's refused changes nothing, and fails with a `Refusal`, for the first
 3. `:score_too_large`, if the score doesn't fit in an Int. Only the finished position is judged, so the order of the pairs doesn't matter.
 
 ## Adding a constraint during a search
-`add_constraint(constraint, violation = 0)` adds one at any time, even in mid-round, and returns its number, which is the next one free. `violation` is how far the position breaks it.
+`add_constraint(constraint, violation = 0, is_satisfied_by_best = false)` adds one at any time, even in mid-round, and returns its number, which is the next one free. `violation` is how far the position breaks it.
 
 ```stet
 import local/penalties { Constraint, Tuner }
@@ -150,7 +150,8 @@ It prints `constraint 2 takes the score from 250 to 280`.
 
 - **It starts at its start weight.** From then on, a full list needs a violation for it, and pairs may name it.
 - **Its tallies start empty,** and count only later reports. When the round ends, [the usual rules](#how-a-weight-moves) move its weight by those. But if the round had dead ends, and all came before it was added, its weight stays.
-- **The best is forgotten,** since it may break the new constraint, and the next valid report is the new best whatever it costs. To keep the old one, read `best` first, and afterward report it with its new full list. That counts in the tallies, as any report does.
+- **The best is forgotten,** since it may break the new constraint, and the next valid report is the new best whatever it costs.
+- **To keep the best,** check it against the new constraint yourself, and if it satisfies that, pass `is_satisfied_by_best: true`. The tuner takes your word. The best then stays, with its candidate and cost, until a cheaper valid candidate replaces it. Saying so counts nothing and changes nothing else, and with no best it does nothing. Don't report the old best again instead, since a valid report resets `dry_rounds` and restarts the fading.
 - **The rest goes on as it was:** the other constraints' numbers, weights and tallies, the round and `dry_rounds`. So adding constraints before the first report is the same as starting with them.
 
 A violation of 0 needs no position, and is never refused. Any other is refused as a move's would be, for the first of `:no_position`, `:negative_violation(i)` and `:score_too_large` that applies, where `i` is the number that the constraint would have had. An addition that's refused changes nothing, and keeps the best.

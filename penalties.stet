@@ -92,8 +92,8 @@ const max_u64 = u64.max_value()
 pub type Tuner<Candidate: Owned + Copy> {
   // There is one for each constraint, in the order that they were given to `new` or added.
   pub readonly penalties: List<Penalty>,
-  // The cheapest valid candidate that has been reported since a constraint was last added, or the
-  // earliest of those that tie.
+  // The cheapest valid candidate that has been reported, or the earliest of those that tie. Adding
+  // a constraint forgets it, unless it's said to satisfy that one too.
   pub readonly best: Best<Candidate>? = none,
   pub readonly patience: Patience,
   // How many dry rounds in a row have ended. A round with no reports leaves this alone.
@@ -178,9 +178,14 @@ pub fn Tuner.new(constraints: [Constraint], patience: Patience = 5) -> Tuner<Can
 // Adds a constraint, even in mid-round, and returns its number. `violation` is how far the position
 // breaks it, and needs no position if it's 0. Its tallies count only later reports.
 //
-// This forgets the best, which may break the new constraint. So read it first if you want it.
-pub fn Tuner.add_constraint(edit self, constraint: Constraint, violation: Int = 0) -> Int
-    fails Refusal {
+// This forgets the best, which may break the new constraint. To keep it, pass
+// `is_satisfied_by_best: true`. That's taken on trust, counts nothing and changes nothing else.
+pub fn Tuner.add_constraint(
+  edit self,
+  constraint: Constraint,
+  violation: Int = 0,
+  is_satisfied_by_best: Bool = false,
+) -> Int fails Refusal {
   spec score = (old @position.cost else 0)
     + total_penalty(old @penalties, (old self).full_list())
     + constraint.start_weight * violation
@@ -208,7 +213,10 @@ pub fn Tuner.add_constraint(edit self, constraint: Constraint, violation: Int = 
   }
 
   claim every i in 0..old @penalties.size { @tallies(i) == (old self).tallies(i) }
-  claim if succeeds { @best is none }
+  claim if succeeds {
+    if is_satisfied_by_best { identical(@best, old @best) } else { @best is none }
+  }
+
   claim if succeeds {
     @position.cost == old @position.cost and @full_list() == (old self).full_list() + [violation]
   }
@@ -232,7 +240,7 @@ pub fn Tuner.add_constraint(edit self, constraint: Constraint, violation: Int = 
   }
 
   @position.add_constraint(violation)
-  @best = none
+  if not is_satisfied_by_best { @best = none }
   number
 }
 

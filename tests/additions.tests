@@ -139,6 +139,51 @@ test "an addition forgets the best, which may break the new constraint" {
   expect tuner.best == Best<Text> { candidate: "dearer", cost: 20 }
 }
 
+test "keeping the best across an addition counts nothing, so fading is still held" {
+  var tuner = two_constraints()
+  _ = tuner.report("7", 10, [0, 0], is_dead_end: true)
+  _ = tuner.end_round()
+  for _ in 0..6 { play_stuck_round(edit tuner, [1, 0]) }
+  expect weights(tuner) == [250, 39] and tuner.dry_rounds == 6
+
+  _ = tuner.add_constraint(Constraint {}, is_satisfied_by_best: true)
+  expect tuner.tallies(c) == nothing_counted
+  expect tuner.tallies(a).overall == Tally { satisfied: 1, total: 7 }
+
+  play_stuck_round(edit tuner, [1, 0, 0])
+  expect weights(tuner) == [300, 39, 100] and tuner.dry_rounds == 7
+  expect tuner.best == Best<Text> { candidate: "7", cost: 10 }
+}
+
+test "only a cheaper candidate replaces a best that was kept, and a forgotten one stays so" {
+  var tuner = two_constraints()
+  _ = tuner.report("1", 10, [0, 0], is_dead_end: false)
+  _ = tuner.add_constraint(Constraint {}, is_satisfied_by_best: true)
+  expect not tuner.report("2", 1000, [0, 0, 0], is_dead_end: false).is_new_best
+  expect not tuner.report("3", 10, [0, 0, 0], is_dead_end: false).is_new_best
+  expect tuner.report("4", 9, [0, 0, 0], is_dead_end: false).is_new_best
+
+  _ = tuner.add_constraint(Constraint {})
+  expect tuner.best is none
+  _ = tuner.add_constraint(Constraint {}, is_satisfied_by_best: true)
+  expect tuner.best is none
+  expect tuner.report("5", 1000, [0, 0, 0, 0, 0], is_dead_end: false).is_new_best
+}
+
+test "the best can satisfy a new constraint that the position breaks" {
+  var tuner = two_constraints()
+  _ = tuner.report("1", 10, [0, 0], is_dead_end: false)
+  best = Best<Text> { candidate: "1", cost: 10 }
+  for is_satisfied_by_best in [false, true] {
+    expect tuner.add_constraint(Constraint {}, 1, is_satisfied_by_best) fails :no_position
+    expect tuner.best == best
+  }
+
+  _ = tuner.set_position(50, [(a, 2)])
+  expect tuner.add_constraint(Constraint {}, 1, is_satisfied_by_best: true) == c
+  expect tuner.position_score() == 350 and tuner.best == best
+}
+
 test "adding constraints before the first report is the same as starting with them" {
   constraints = List.filled_by(each(2, 63, 300), i => Constraint { start_weight: i + 1 })
   given = each(0, 1, 2)

@@ -16,7 +16,7 @@ data Visit { cost: Int, violations: List<Int>, is_dead_end: Bool }
 
 // A visit uses as many of the violations as there are constraints by then.
 data Sketch { cost: Cost, violations: [Violation; 4], is_dead_end: Bool }
-type Step = visit(Sketch) | refused(Sketch) | add(Settings) | end_round
+type Step = visit(Sketch) | refused(Sketch) | add(Settings, is_satisfied_by_best: Bool) | end_round
 
 fn Sketch.visit(self, constraint_count: Int) -> Visit {
   violations = @violations[..constraint_count].map(violation => Int(violation))
@@ -83,6 +83,13 @@ fn model_weight(weight: Int, constraint: Constraint, index: Int, whole_round: [V
   next
 }
 
+// The best has to be known to satisfy every constraint that there is now.
+fn model_best(visits: [Visit], known_satisfied: [Int], constraint_count: Int) -> Int? {
+  valid =
+    List.filled_by(visits.size, at => at).filter(at => known_satisfied[at] == constraint_count)
+  valid.sorted_by(at => (visits[at].cost, at)).first()
+}
+
 test "the tuner agrees with a model that keeps every report" (
   settings: [Settings; 2],
   final_count: FinalCount,
@@ -94,6 +101,10 @@ test "the tuner agrees with a model that keeps every report" (
   var weights: List<Int> = constraints.map(constraint => Int(constraint.start_weight))
   var visits = List<Visit>(), round_start = 0, rounds = List<List<Visit>>()
 
+  // For each visit, how many constraints it's known to satisfy, by its report or by being vouched
+  // for.
+  var known_satisfied = List<Int>()
+
   for step in steps {
     match step {
       :visit(sketch) => {
@@ -104,6 +115,7 @@ test "the tuner agrees with a model that keeps every report" (
         expect outcome.score == visit.cost + prices.sum()
         expect outcome.is_new_best == (tuner.best?.candidate == visits.size)
         visits.push(visit)
+        known_satisfied.push(visit.violations.count(violation => violation == 0))
       }
       :refused(sketch) => {
         visit = sketch.visit(weights.size - 1)
@@ -112,9 +124,14 @@ test "the tuner agrees with a model that keeps every report" (
           weights.size - 1,
         )
       }
-      :add(added) => {
+      :add(added, is_satisfied_by_best) => {
         if constraints.size == final_count { continue }
-        expect tuner.add_constraint(added.constraint()) == constraints.size
+        if is_satisfied_by_best
+            and model_best(visits, known_satisfied, constraints.size) is some(at) {
+          known_satisfied[at] += 1
+        }
+
+        expect tuner.add_constraint(added.constraint(), 0, is_satisfied_by_best) == constraints.size
         constraints.push(added.constraint())
         weights.push(added.constraint().start_weight)
       }
@@ -145,11 +162,7 @@ test "the tuner agrees with a model that keeps every report" (
       expect tallies.dead_ends == model_tally(round.filter(visit => visit.is_dead_end), index)
     }
 
-    // The best has to be known to satisfy every constraint that there is now.
-    satisfies_all = List.filled(constraints.size, 0)
-    valid =
-      List.filled_by(visits.size, at => at).filter(at => visits[at].violations == satisfies_all)
-    cheapest = valid.sorted_by(at => (visits[at].cost, at)).first()
+    cheapest = model_best(visits, known_satisfied, constraints.size)
     expect tuner.best?.candidate == cheapest
     expect tuner.best?.cost == cheapest.map(at => Int(visits[at].cost))
   }

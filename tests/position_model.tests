@@ -37,8 +37,8 @@ type Step =
   | move(Cost, Pairs)
   | report_position(is_dead_end: Bool)
   | report_full_list(Cost, [Violation; 4], is_dead_end: Bool)
-  | add(Violation)
-  | add_negative
+  | add(Violation, is_satisfied_by_best: Bool)
+  | add_negative(is_satisfied_by_best: Bool)
   | end_round
 
 data FullList { cost: Int, violations: List<Int> }
@@ -133,18 +133,18 @@ test "a search that moves agrees with one that gives full lists" (
         _ = plain.report(candidate, cost.value, violations, is_dead_end) catch _ { continue }
         _ = tuner.report(candidate, cost.value, violations, is_dead_end)
       }
-      :add(_) | :add_negative => {
+      :add(_, is_satisfied_by_best) | :add_negative(is_satisfied_by_best) => {
         added = constraints.get(count) else continue
-        violation = if step is :add(size) { size.value } else { -1 }
+        violation = if step is :add(size, _) { size.value } else { -1 }
         var grown = copy plain
-        _ = grown.add_constraint(added)
+        _ = grown.add_constraint(added, 0, is_satisfied_by_best)
         position = model_addition(grown, position, violation) catch refusal {
-          expect tuner.add_constraint(added, violation) fails refusal
+          expect tuner.add_constraint(added, violation, is_satisfied_by_best) fails refusal
           expect tuner == before
           continue
         }
 
-        expect tuner.add_constraint(added, violation) == count
+        expect tuner.add_constraint(added, violation, is_satisfied_by_best) == count
         plain = grown
         count += 1
       }
