@@ -516,6 +516,10 @@ internal spec fn Tuner.is_placed_like(self, other: Tuner<Candidate>) -> Bool {
   @position.cost == other.position.cost and if @has_position() { @full_list() == other.full_list() }
 }
 
+internal spec fn Tuner.is_same_apart_from_best(self, other: Tuner<Candidate>) -> Bool {
+  identical(self, Tuner { ..other, best: @best })
+}
+
 pub spec fn Tuner.can_score(self, cost: Int, violations: [Int]) -> Bool {
   violations.size == @penalties.size
     and (every violation in violations { violation >= 0 })

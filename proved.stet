@@ -3,11 +3,12 @@
 // can't import it.
 
 import ./penalties {
-  Constraint, Pair, Patience, Tuner, breaks_nothing, unreported_tuners_are_identical,
+  Best, Constraint, Pair, Patience, Tuner, breaks_nothing, unreported_tuners_are_identical,
 }
 import ./position { pairs_replace_violations, with_pairs }
 
 pub data Visit { candidate: Int, cost: Int, violations: List<Int>, is_dead_end: Bool }
+pub data Addition { constraint: Constraint, violation: Int, is_satisfied_by_best: Bool }
 pub type Step = visit(Visit) | end_round
 
 // The ranges in README.md. They're written out in plain Ints, so that a change to the types of the
@@ -53,7 +54,7 @@ pub proof fn settings_are_in_range(settings: Constraint, tuner: Tuner<Int>) {
 
 // The calls that can change a tuner before its first report.
 pub type Setup =
-  | add(constraint: Constraint, violation: Int)
+  | add(Addition)
   | set_position(cost: Int, pairs: List<Pair>)
   | make_move(cost: Int, pairs: List<Pair>)
   | end_round
@@ -73,9 +74,14 @@ pub fn play_late_start(
     invariant tuner.is_unreported(constraints, patience)
 
     match step {
-      :add(constraint, violation) => {
-        _ = tuner.add_constraint(constraint, violation) catch _ { continue }
-        constraints.push(constraint)
+      :add(added) => {
+        _ = tuner.add_constraint(
+          added.constraint, added.violation, added.is_satisfied_by_best,
+        ) catch _ {
+          continue
+        }
+
+        constraints.push(added.constraint)
       }
       :set_position(cost, pairs) => _ = tuner.set_position(cost, pairs) catch _ { continue }
       :make_move(cost, pairs) => _ = tuner.make_move(cost, pairs) catch _ { continue }
@@ -306,31 +312,57 @@ pub fn play_search(constraints: [Constraint], steps: [Step]) -> Tuner<Int> {
   claim knows_best_of(result, steps, constraints.size)
 
   var tuner = Tuner<Int>.new(constraints)
-  play_from_no_best(edit tuner, steps)
+  play_steps(edit tuner, steps)
   tuner
 }
 
 // In any other, that's true of the reports since the last addition, whatever came before it. So the
-// best never breaks a constraint that was added.
-pub fn play_after_addition(
-  edit tuner: Tuner<Int>,
-  added: Constraint,
-  violation: Int,
-  steps: [Step],
-) {
-  claim if succeeds { knows_best_of(tuner, steps, (old tuner).penalties.size + 1) }
+// best never breaks a constraint that was added, unless it was said not to. A best that was vouched
+// for stays until a cheaper valid candidate is reported.
+pub fn play_after_addition(edit tuner: Tuner<Int>, added: Addition, steps: [Step]) {
+  spec count = (old tuner).penalties.size + 1
 
-  _ = tuner.add_constraint(added, violation)
-  play_from_no_best(edit tuner, steps)
+  claim if succeeds {
+    if added.is_satisfied_by_best and (old tuner).best is some(kept) {
+      knows_best_after(kept, tuner, steps, count)
+    } else {
+      knows_best_of(tuner, steps, count)
+    }
+  }
+
+  _ = tuner.add_constraint(added.constraint, added.violation, added.is_satisfied_by_best)
+  play_steps(edit tuner, steps)
 }
 
-fn play_from_no_best(edit tuner: Tuner<Int>, steps: [Step]) {
-  proved require tuner.best is none
+// Vouching for the best changes nothing else, so a twin that's told so differs only by its best.
+pub fn play_twin_additions(
+  edit tuner: Tuner<Int>,
+  edit twin: Tuner<Int>,
+  added: Constraint,
+  violation: Int,
+) -> Bool {
+  proved require identical(tuner, twin)
 
-  claim knows_best_of(tuner, steps, (old tuner).penalties.size)
+  claim result and tuner.is_same_apart_from_best(twin) and identical(twin.best, (old twin).best)
+
+  plain = some(tuner.add_constraint(added, violation)) catch _ { none }
+  vouched = some(twin.add_constraint(added, violation, is_satisfied_by_best: true)) catch _ { none }
+  plain == vouched
+}
+
+fn play_steps(edit tuner: Tuner<Int>, steps: [Step]) {
+  claim if (old tuner).best is some(kept) {
+    knows_best_after(kept, tuner, steps, (old tuner).penalties.size)
+  } else {
+    knows_best_of(tuner, steps, (old tuner).penalties.size)
+  }
 
   for at, step in steps {
-    invariant knows_best_of(tuner, steps[..at], tuner.penalties.size)
+    invariant if (old tuner).best is some(kept) {
+      knows_best_after(kept, tuner, steps[..at], tuner.penalties.size)
+    } else {
+      knows_best_of(tuner, steps[..at], tuner.penalties.size)
+    }
 
     match step {
       :visit(visit) => {
@@ -372,5 +404,21 @@ spec fn knows_best_of(tuner: Tuner<Int>, steps: [Step], constraint_count: Int) -
     every step in steps {
       not (step is :visit(visit) and visit.is_valid(constraint_count))
     }
+  }
+}
+
+spec fn knows_best_after(
+  kept: Best<Int>,
+  tuner: Tuner<Int>,
+  steps: [Step],
+  constraint_count: Int,
+) -> Bool {
+  best = tuner.best else return false
+  if best == kept {
+    every step in steps {
+      if step is :visit(visit) and visit.is_valid(constraint_count) { kept.cost <= visit.cost }
+    }
+  } else {
+    best.cost < kept.cost and knows_best_of(tuner, steps, constraint_count)
   }
 }
