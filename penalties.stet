@@ -493,6 +493,8 @@ pub spec fn breaks_nothing(violations: [Int]) -> Bool {
 
 pub spec fn Tuner.report_count(self) -> Int { @reports.overall }
 
+internal spec fn Tuner.dead_end_count(self) -> Int { @reports.dead_ends }
+
 internal spec fn Tuner.has_dead_end(self) -> Bool { @reports.dead_ends > 0 }
 
 // Whether this round has had dead ends, and all came before the constraint was added.

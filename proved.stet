@@ -3,7 +3,8 @@
 // can't import it.
 
 import ./penalties {
-  Best, Constraint, Pair, Patience, Tuner, breaks_nothing, unreported_tuners_are_identical,
+  Best, Constraint, Pair, Patience, Penalty, Tallies, Tuner, breaks_nothing,
+  same_weights_same_penalty, total_penalty, unreported_tuners_are_identical,
 }
 import ./position { pairs_replace_violations, with_pairs }
 
@@ -220,55 +221,57 @@ pub fn play_round(edit tuner: Tuner<Int>, visits: [Visit], watched: Size) {
   _ = tuner.end_round()
 }
 
-pub type RoundStep = visit(Visit) | add(constraint: Constraint, violation: Int)
+pub type RoundStep = visit(Visit) | add(Addition)
 
 // In a round with a dead end, the other reports affect the weights only by whether one of them was
 // valid. So a twin that's told of just the dead ends and the additions, and of one valid candidate
-// if the round had any, ends the round with the same weights. Returns whether it had a dead end.
-pub fn play_twin_rounds(edit tuner: Tuner<Int>, edit twin: Tuner<Int>, steps: [RoundStep]) -> Bool {
+// if the round had any, ends the round with the same weights.
+pub fn play_twin_rounds(edit tuner: Tuner<Int>, edit twin: Tuner<Int>, steps: [RoundStep]) {
   proved require identical(tuner, twin)
 
-  claim tuner.penalties.size == twin.penalties.size
-  claim if result {
+  claim tuner.penalties.size == round_after(old tuner, steps).penalties.size
+  claim tuner.penalties.size == twin.penalties.size and tuner.round_so_far is :empty
+  claim if round_after(old tuner, steps).has_counted_dead_end {
     every i, each in tuner.penalties { each.weight == twin.penalties[i].weight }
   }
 
-  var had_valid = false, had_dead_end = false
-  for step in steps {
-    invariant tuner.penalties.size == twin.penalties.size
-    invariant every i, each in tuner.penalties {
-      each.constraint == twin.penalties[i].constraint and each.weight == twin.penalties[i].weight
-    }
-
+  spec start = tuner
+  var had_valid = false
+  for at, step in steps {
     invariant agree_on_dead_ends(tuner, twin)
-    invariant tuner.is_placed_like(twin)
+    invariant tuner.patience == twin.patience and tuner.dry_rounds == twin.dry_rounds
+    invariant tuner.has_position() == start.has_position() and cost_of(tuner) == cost_of(start)
+    invariant round_after(start, steps[..at]).describes(tuner)
     invariant (tuner.round_so_far is :had_valid) == (had_valid or twin.round_so_far is :had_valid)
-    invariant if had_dead_end {
-      tuner.round_so_far is not :empty
-        and twin.round_so_far is not :empty
-        and tuner.has_dead_end()
-        and twin.has_dead_end()
+    invariant if round_after(start, steps[..at]).has_counted_dead_end {
+      has_had_dead_end(tuner) and has_had_dead_end(twin)
     }
 
+    // The claim's condition holds just when the tuner has counted one of these steps as a dead end.
+    invariant round_after(start, steps[..at]).has_counted_dead_end
+      == (tuner.dead_end_count() > start.dead_end_count())
+    invariant tuner.dead_end_count() >= start.dead_end_count()
+
+    spec so_far = round_after(start, steps[..at])
+    prove round_after(start, steps[..at + 1]) == so_far.after(step, start)
     match step {
-      :add(constraint, violation) => {
-        _ = twin.add_constraint(constraint, violation) catch _ {}
-        _ = tuner.add_constraint(constraint, violation) catch _ {}
-        prove tuner.penalties.size == twin.penalties.size
-        prove agree_on_dead_ends(tuner, twin)
+      :add(added) => {
+        proof same_weights_same_penalty(so_far.penalties, tuner.penalties, so_far.violations)
+        add_to_twins(edit tuner, edit twin, added)
       }
       :visit(visit) => {
-        if visit.is_dead_end {
-          _ = twin.report(visit.candidate, visit.cost, visit.violations, true) catch _ {}
+        prove if visit.violations.size == so_far.penalties.size {
+          total_penalty(so_far.penalties, visit.violations)
+            == total_penalty(tuner.penalties, visit.violations)
+        } by {
+          same_weights_same_penalty(so_far.penalties, tuner.penalties, visit.violations)
         }
 
-        _ = tuner.report(visit.candidate, visit.cost, visit.violations, visit.is_dead_end) catch _ {
-          continue
+        report_to_twins(edit tuner, edit twin, visit)
+        if visit.violations.size == tuner.penalties.size
+            and visit.violations.all(violation => violation == 0) {
+          had_valid = true
         }
-
-        prove agree_on_dead_ends(tuner, twin)
-        if visit.is_dead_end { had_dead_end = true }
-        if visit.violations.all(violation => violation == 0) { had_valid = true }
       }
     }
   }
@@ -277,9 +280,86 @@ pub fn play_twin_rounds(edit tuner: Tuner<Int>, edit twin: Tuner<Int>, steps: [R
     _ = twin.report(0, 0, List.filled(twin.penalties.size, 0), false) catch _ {}
   }
 
+  prove agree_on_dead_ends(tuner, twin)
+  end_twin_rounds(edit tuner, edit twin)
+}
+
+fn end_twin_rounds(edit tuner: Tuner<Int>, edit twin: Tuner<Int>) {
+  proved require agree_on_dead_ends(tuner, twin)
+  proved require tuner.patience == twin.patience and tuner.dry_rounds == twin.dry_rounds
+
+  claim tuner.penalties.size == twin.penalties.size
+  claim if (old tuner).has_dead_end()
+      and (old twin).has_dead_end()
+      and (old tuner).round_so_far == (old twin).round_so_far {
+    every i, each in tuner.penalties { each.weight == twin.penalties[i].weight }
+  }
+
   _ = tuner.end_round()
   _ = twin.end_round()
-  had_dead_end
+  prove every i, each in tuner.penalties {
+    if (old tuner).has_dead_end()
+        and (old twin).has_dead_end()
+        and tuner.dry_rounds == twin.dry_rounds {
+      each.weight == twin.penalties[i].weight
+    }
+  } by {
+    same_dead_ends_same_weight(
+      (old tuner).penalties[i],
+      (old tuner).tallies(i),
+      each,
+      (old twin).penalties[i],
+      (old twin).tallies(i),
+      twin.penalties[i],
+    )
+  }
+}
+
+proof fn same_dead_ends_same_weight(
+  a: Penalty,
+  of_a: Tallies,
+  next_a: Penalty,
+  b: Penalty,
+  of_b: Tallies,
+  next_b: Penalty,
+) {
+  spec are_alike = a.constraint == b.constraint
+    and a.weight == b.weight
+    and of_a.dead_ends == of_b.dead_ends
+    and of_a.dead_ends.total > 0
+
+  claim if are_alike and next_a.has_adapted(a, of_a) and next_b.has_adapted(b, of_b) {
+    next_a.weight == next_b.weight
+  }
+
+  claim if are_alike
+      and next_a.has_adapted_without_fading(a, of_a)
+      and next_b.has_adapted_without_fading(b, of_b) {
+    next_a.weight == next_b.weight
+  }
+}
+
+fn add_to_twins(edit tuner: Tuner<Int>, edit twin: Tuner<Int>, added: Addition) {
+  proved require agree_on_dead_ends(tuner, twin)
+
+  claim agree_on_dead_ends(tuner, twin)
+
+  _ = twin.add_constraint(added.constraint, added.violation, added.is_satisfied_by_best) catch _ {}
+  _ = tuner.add_constraint(added.constraint, added.violation, added.is_satisfied_by_best) catch _ {}
+}
+
+fn report_to_twins(edit tuner: Tuner<Int>, edit twin: Tuner<Int>, visit: Visit) {
+  proved require agree_on_dead_ends(tuner, twin)
+
+  claim agree_on_dead_ends(tuner, twin)
+
+  prove tuner.can_score(visit.cost, visit.violations)
+    == twin.can_score(visit.cost, visit.violations)
+  if visit.is_dead_end {
+    _ = twin.report(visit.candidate, visit.cost, visit.violations, true) catch _ {}
+  }
+
+  _ = tuner.report(visit.candidate, visit.cost, visit.violations, visit.is_dead_end) catch _ {}
 }
 
 // Once the dry rounds in a row reach the patience, no weight falls until a valid candidate is
@@ -383,10 +463,73 @@ spec fn Visit.is_counted_dead_end(self, tuner: Tuner<Int>) -> Bool {
   @is_dead_end and tuner.can_score(@cost, @violations)
 }
 
+// Whether two tuners have the same constraints, weights, position and tallies of dead ends.
 spec fn agree_on_dead_ends(tuner: Tuner<Int>, twin: Tuner<Int>) -> Bool {
-  every i in 0..tuner.penalties.size {
-    (tuner.tallies(i).dead_ends == twin.tallies(i).dead_ends) catch _ { false }
+  tuner.penalties.size == twin.penalties.size
+    and tuner.is_placed_like(twin)
+    and (every i, each in tuner.penalties {
+      each.constraint == twin.penalties[i].constraint and each.weight == twin.penalties[i].weight
+    })
+    and every i in 0..tuner.penalties.size {
+      (tuner.tallies(i).dead_ends == twin.tallies(i).dead_ends) catch _ { false }
+    }
+}
+
+spec fn has_had_dead_end(tuner: Tuner<Int>) -> Bool {
+  tuner.has_dead_end() and tuner.round_so_far is not :empty
+}
+
+spec fn cost_of(tuner: Tuner<Int>) -> Int {
+  tuner.position_cost() catch _ { 0 }
+}
+
+// What some steps come to by README.md's rules for refusing them, without making any call: the
+// constraints, the position's violations, and whether a dead end was counted.
+spec data Round { penalties: List<Penalty>, violations: List<Int>, has_counted_dead_end: Bool }
+
+spec fn round_after(start: Tuner<Int>, steps: [RoundStep]) -> Round {
+  last = steps.last() else return Round {
+    penalties: start.penalties,
+    violations: start.full_list(),
+    has_counted_dead_end: false,
   }
+
+  round_after(start, steps[..steps.size - 1]).after(last, start)
+}
+
+spec fn Round.after(self, step: RoundStep, start: Tuner<Int>) -> Round {
+  match step {
+    :visit(visit) => {
+      is_counted = visit.violations.size == @penalties.size
+        and (every violation in visit.violations { violation >= 0 })
+        and visit.cost + total_penalty(@penalties, visit.violations) <= Int.max_value()
+      Round {
+        ..self,
+        has_counted_dead_end: @has_counted_dead_end or (visit.is_dead_end and is_counted),
+      }
+    }
+    :add(added) => {
+      score = cost_of(start)
+        + total_penalty(@penalties, @violations)
+        + added.constraint.start_weight * added.violation
+      if added.violation == 0
+          or (start.has_position() and added.violation > 0 and score <= Int.max_value()) {
+        Round {
+          ..self,
+          penalties: @penalties + [Penalty.new(added.constraint)],
+          violations: @violations + [added.violation],
+        }
+      } else {
+        self
+      }
+    }
+  }
+}
+
+spec fn Round.describes(self, tuner: Tuner<Int>) -> Bool {
+  @violations == tuner.full_list()
+    and @penalties.size == tuner.penalties.size
+    and every i, each in @penalties { each.weight == tuner.penalties[i].weight }
 }
 
 spec fn knows_best_of(tuner: Tuner<Int>, steps: [Step], constraint_count: Int) -> Bool {

@@ -51,7 +51,7 @@ proof fn one_violation_changes(penalties: [Penalty], violations: [Int], at: Int,
   )
 }
 
-proof fn same_weights_same_penalty(a: [Penalty], b: [Penalty], violations: [Int]) {
+internal proof fn same_weights_same_penalty(a: [Penalty], b: [Penalty], violations: [Int]) {
   require violations.size <= min(a.size, b.size)
   require every i in 0..violations.size { a[i].weight == b[i].weight }
 
