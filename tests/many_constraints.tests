@@ -1,12 +1,9 @@
 // Pins the figures that README.md gives for searches that have to satisfy many constraints at once.
 // Both try every move from the position, make the best, and end a round at each dead end.
 
-import penalties { Constraint, Pair, Tuner }
+import penalties { Constraint, Tuner }
 import random
-
-// Giving an item a place, such as a job its workshop or an exam its slot, and the cost and the
-// violations that would follow.
-data Move { item: Int, place: Int, cost: Int, pairs: List<Pair> }
+import ../test/support/timetable { Move, Timetable }
 
 // How many rounds ended at a valid candidate, and the cost of the best one that was seen.
 data Found { valid_rounds: Int, best_cost: Int? }
@@ -82,71 +79,15 @@ test "a higher target ends more rounds at a valid plan" {
     == Found { valid_rounds: 495, best_cost: 20_488 }
 }
 
-const exam_count = 60
-const slot_count = 6
-const clash_count = 340
-
-// A constraint that keeps an exam apart from another.
-data Clash { constraint: Int, other: Int }
-
-// A valid timetable exists, since two exams never clash if their numbers leave the same remainder
-// by the number of slots. Later slots cost more.
 fn timetable_exams(constraint: Constraint, rounds: Int) -> Found {
-  var rng = random.new(1), pairs = Set<(Int, Int)>()
-  while pairs.size < clash_count {
-    (a, b) = (rng.below(exam_count), rng.below(exam_count))
-    if a < b and a % slot_count != b % slot_count { pairs.add((a, b)) }
-  }
-
-  var clashes = List.filled(exam_count, List<Clash>())
-  for index, (a, b) in pairs.keys() {
-    clashes[a].push(Clash { constraint: index, other: b })
-    clashes[b].push(Clash { constraint: index, other: a })
-  }
-
-  prices = List.filled_by(exam_count, _ => {
-    List.filled_by(slot_count, slot => 100 * slot + rng.below(100))
-  })
-
-  var tuner = Tuner<List<Int>>.new(List.filled(clash_count, constraint))
-  var slots = List.filled(exam_count, 0), valid_rounds = 0
-
-  // Every exam starts in the first slot, which breaks every constraint.
-  _ = tuner.set_position(prices.sum(row => row[0]), List.filled_by(clash_count, i => (i, 1)))
+  var search = Timetable.new(constraint, exam_count: 60, clash_count: 340, seed: 1)
+  var valid_rounds = 0
   for _ in 0..rounds {
-    while best_exam_move(tuner, clashes, prices, slots) is some(move) {
-      _ = tuner.report_position(slots, is_dead_end: false)
-      _ = tuner.make_move(move.cost, move.pairs)
-      slots[move.item] = move.place
-    }
-
-    _ = tuner.report_position(slots, is_dead_end: true)
-    if tuner.broken_count() == 0 { valid_rounds += 1 }
-    _ = tuner.end_round()
+    _ = search.play_round()
+    if search.tuner.broken_count() == 0 { valid_rounds += 1 }
   }
 
-  Found { valid_rounds, best_cost: tuner.best?.cost }
-}
-
-fn best_exam_move(
-  tuner: Tuner<List<Int>>,
-  clashes: [List<Clash>],
-  prices: [List<Int>],
-  slots: [Int],
-) -> Move? {
-  var best: Move? = none, best_score = tuner.position_score()
-  for item, from in slots {
-    for place, price in prices[item] {
-      cost = tuner.position_cost() - prices[item][from] + price
-      pairs = clashes[item].map(clash => (clash.constraint, Int(slots[clash.other] == place)))
-      score = tuner.try_move(cost, pairs)
-      if score < best_score {
-        (best, best_score) = (Move { item, place, cost, pairs }, score)
-      }
-    }
-  }
-
-  best
+  Found { valid_rounds, best_cost: search.tuner.best?.cost }
 }
 
 test "the default settings find a valid timetable for 60 exams with 340 clashes" {

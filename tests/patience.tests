@@ -105,3 +105,16 @@ test "a refused report counts for nothing, as a user sees by comparing tuners" {
   expect tuner == before
   expect tuner.end_round().is_empty() and tuner.dry_rounds == 1
 }
+
+test "a weight at its maximum freezes a search, and a new one with smaller weights goes on" {
+  var tuner = Tuner<Text>.new([Constraint {}, Constraint {}])
+  for _ in 0..89 { expect not end_stuck(edit tuner).is_empty() }
+  expect weights(tuner) == [1_000_000_000, 47]
+  expect end_stuck(edit tuner).is_empty()
+
+  tuner =
+    Tuner.new(weights(tuner).map(weight => Constraint { start_weight: max(weight / 1000, 1) }))
+  expect weights(tuner) == [1_000_000, 1]
+  _ = end_stuck(edit tuner)
+  expect weights(tuner) == [1_200_000, 1]
+}
