@@ -199,8 +199,77 @@ At 100 no weight ever fades, so nothing pulls the search back across the edge: i
 
 The patience has these limits:
 - **Rates can settle above their targets while fading is held,** since the weights then only rise. With ten constraints, a target of 50% gave 74% at the default patience, and 49% at one that was never reached.
-- **A problem with no valid candidate stops fading for good,** unless the patience is very large. The weights of the constraints that its dead ends keep breaking climb to their upper bounds. A patience of `Int.max_value()` is never reached in practice.
+- **A search that finds nothing valid stops fading for good,** unless the patience is very large. The weights of the constraints that its dead ends keep breaking climb to their upper bounds, and it can then [freeze](#if-a-search-freezes), whether or not the problem has a valid candidate. A patience of `Int.max_value()` is never reached in practice.
 - **No setting is sure to find a valid candidate,** even if there is one.
+
+## If a search freezes
+While fading is held, weights only rise. Once each constraint that a dead end breaks is at its `max_weight`, ending the round changes nothing, so a local search stays at that dead end for good. **That doesn't mean that the problem has no valid candidate.** With the defaults, a timetable of 120 exams and 1,000 clashes that does have one froze after round 10,256, with three broken constraints at their maximum and no best.
+
+**To notice it,** look at each round that ends with `dry_rounds >= patience`. If `end_round` returned no changes, and every broken constraint's `weight` is its `max_weight`, the search is frozen. An earlier sign is that any one of them is.
+
+**To carry on,** start a new search from the same position, with smaller weights. Doing so whenever a broken constraint reached its maximum, with each weight divided by 1,000 and at least 1, solved that timetable at round 26,564. It isn't sure to solve yours. This program does the same, and would stay at plan 0 without it:
+
+```stet
+import local/penalties { Best, Constraint, Pair, Tuner }
+
+// A search can only go on to the next plan. Plan 2 is valid, but plan 1 breaks a constraint badly.
+const plans: List<List<Pair>> = [[(0, 1)], [(0, 0), (1, 100_000_000)], [(1, 0)]]
+
+// A fixed weight is always at its maximum, and starting again wouldn't change it.
+fn has_hit_a_maximum(tuner: Tuner<Int>) -> Bool {
+  tuner.broken_constraints().any(i => {
+    (weight, settings) = (tuner.penalties[i].weight, tuner.penalties[i].constraint)
+    weight == settings.max_weight and weight > settings.min_weight
+  })
+}
+
+fn restart(tuner: Tuner<Int>) -> Tuner<Int> {
+  constraints = tuner.penalties.map(each => Constraint {
+    ..each.constraint,
+    start_weight: max(each.weight / 1000, each.constraint.min_weight),
+  })
+
+  var next = Tuner<Int>.new(constraints, tuner.patience)
+  pairs = tuner.broken_constraints().map(i => (i, tuner.violation(i)))
+  _ = next.set_position(tuner.position_cost(), pairs)
+  next
+}
+
+fn main() {
+  var tuner = Tuner<Int>.new([Constraint {}, Constraint {}]), plan = 0, restarts = 0
+  _ = tuner.set_position(0, plans[plan])
+
+  // A new search has no best, so keep your own.
+  var best: Best<Int>? = none
+  for _ in 0..200 {
+    while plan + 1 < plans.size and tuner.try_move(0, plans[plan + 1]) < tuner.position_score() {
+      plan += 1
+      _ = tuner.make_move(0, plans[plan])
+    }
+
+    _ = tuner.report_position(plan, is_dead_end: true)
+    _ = tuner.end_round()
+    if tuner.best is some(found) and not (best is some(kept) and kept.cost <= found.cost) {
+      best = found
+    }
+
+    if has_hit_a_maximum(tuner) {
+      tuner = restart(tuner)
+      restarts += 1
+    }
+  }
+
+  if best is some(kept) { Console.print("plan {kept.candidate} after {restarts} restart") }
+}
+```
+
+It prints `plan 2 after 1 restart`.
+
+**What's lost.** The new search keeps only the settings, the patience, the position and roughly the ratios of the larger weights.
+- **The best is gone,** and the next valid report is a new best whatever it costs. So keep your own, as above.
+- **The tallies start empty,** so restart just after a round ends.
+- **`dry_rounds` goes back to 0,** so weights fade again until the patience runs out. If you give up by `dry_rounds`, add up your own count across restarts, or a hopeless search may never stop.
+- **The small weights lose their differences,** since all those below 2,000 become 1. Scores from before can't be compared with later ones, and no `Change` tells you of the new weights.
 
 ## Releasing and proving your program
 `stet release` and `stet prove` work on a program that uses this package, with nothing cached or saved. If your program has claims of its own, or says `must terminate` or `must not panic`, Stet proves what you rely on again for your type of candidate. That can take about a minute the first time.
@@ -221,14 +290,14 @@ claim never panics
 - When a round ends, each weight becomes exactly what [the three rules](#how-a-weight-moves) give, or stops at its bound. But if the round had dead ends, and all came before a constraint was added, its weight stays.
 - A round never multiplies or divides a weight by more than `1 + step`, apart from rounding. The changes that are returned are exactly those that were made.
 - `dry_rounds` counts as [Patience](#patience) says, and changes only when a round ends. Once it reaches the patience, no weight falls until a valid candidate is reported.
-- In a round with a dead end, the other reports affect the weights only by whether one of them was valid.
+- In a round with a dead end that wasn't refused, the other reports affect the weights only by whether one of them was valid. That holds even if constraints are added during the round.
 
 **Scores, tallies and the best**
 - A score is the cost plus each violation times its weight. A candidate that breaks nothing scores exactly its cost, and one that breaks something scores more.
 - A full list is refused just when it's the wrong length, has a negative violation or scores too much for an Int. The `Problem` names the first of its faults.
 - Every tally counts just the reports made since its constraint joined the search, and counts each at once. Ending a round empties the `round` and `dead_ends` tallies.
 - A tally's `percent()` is its share rounded down, or none if it's empty.
-- The best is the cheapest valid candidate that was reported since a constraint was last added, or none if there was no such report. Only a cheaper valid candidate replaces it, and only an addition forgets it.
+- The best is the cheapest valid candidate that was reported since it was last forgotten, or none if there was no such report. Only a cheaper valid candidate replaces it, and only an addition that you don't vouch for forgets it.
 
 **The position**
 - Whatever came before, the position or a move scores exactly what its full list would. If one is too large, so is the other.
@@ -238,7 +307,8 @@ claim never panics
 - Reading the position gives its true cost and violations, and just the constraints that it breaks, in increasing order.
 
 **Adding a constraint**
-- A new constraint gets the next number, its start weight and empty tallies. The position gains the violation that you gave, and the best is forgotten.
+- A new constraint gets the next number, its start weight and empty tallies. The position gains the violation that you gave.
+- If you say that the best satisfies it, the best stays exactly as it was, and otherwise it's forgotten. Saying so changes nothing else.
 - The rest of the position stays as it was. So do the other constraints' weights and tallies, the round and the dry rounds.
 - Adding constraints before the first report gives just the same tuner as starting with them, once both are at the same position or if neither has one.
 
@@ -247,7 +317,7 @@ claim never panics
 - A call that's refused changes nothing.
 - Given settings that are in range, no call of a `Tuner` panics, overflows or indexes out of range, short of 2^63 reports.
 
-**Where the proofs stop.** They take your word: "valid" means that every violation that you gave was 0, and a dead end is whatever you marked as one. They can't tell if a move leaves out a constraint that it changes, or if an addition gives the wrong violation. They don't cover running out of memory, and they don't say that a search will find anything. They're checked with Int as the type of candidate, and those about full lists with the demo's array too. The tuner never looks inside a candidate.
+**Where the proofs stop.** They take your word: "valid" means that every violation that you gave was 0, and a dead end is whatever you marked as one. They can't tell if a move leaves out a constraint that it changes, if an addition gives the wrong violation, or if a best that you vouch for breaks the new constraint. They don't cover running out of memory, and they don't say that a search will find anything. They're checked with Int as the type of candidate, and those about full lists with the demo's array too. The tuner never looks inside a candidate.
 
 **Checked at run time.** Building a `Constraint` with a setting that's out of range panics, and so does starting a search with a patience below 1.
 
@@ -256,4 +326,4 @@ claim never panics
 - That your program can be released and proved. The scripts in test/ and slow/ try each call alone and all of them together, with four types of candidate, with claims and under each `must` line.
 - How long calls take, by searches with half a million constraints, and that only a new best is copied.
 - That tuners that have had reports are `==` if they differ only in the moves that took them to the same position.
-- That the rate settles near its target, with one constraint, that the demo's search does well, with three, and that the [two larger searches](#patience) find valid candidates. None of those is promised for every search.
+- That the rate settles near its target, with one constraint, that the demo's search does well, with three, that the [two larger searches](#patience) find valid candidates, and that starting again frees the [frozen one](#if-a-search-freezes). None of those is promised for every search.

@@ -15,5 +15,6 @@ release_example() {
 release_example 1 "7 crates cost 3500"
 release_example 2 "slots [2, 0, 1, 0, 1] cost 600"
 release_example 3 "constraint 2 takes the score from 250 to 280"
+release_example 4 "plan 2 after 1 restart"
 [ "$(grep -c '^```stet' README.md)" -eq "$tried_count" ] || fail "an example isn't tried here"
 finish
