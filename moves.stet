@@ -215,7 +215,7 @@ fn count_broken(edit penalties: [Penalty], broken: [Int], is_dead_end: Bool) {
       each.has_counted(old penalties[i], broken[..at].has(i), is_dead_end)
     }
 
-    prove not broken[..at].has(constraint)
+    prove not broken[..at].has(constraint)  // So no break is counted twice.
     penalties[constraint].record_break(is_dead_end)
   }
 }
@@ -230,6 +230,7 @@ fn penalty_kept(penalties: [Penalty], violations: [Int], total: i128, pairs: [Pa
   proof replaced_is_part_of_total(penalties, violations, pairs)
   var kept = total
   for at, (constraint, _) in pairs {
+    // What comes off is part of the total, so this can't go below 0.
     invariant kept == total - penalty_replaced(penalties, violations, pairs[..at])
     invariant kept >= 0
 

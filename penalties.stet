@@ -442,12 +442,15 @@ pub fn Tuner.end_round(edit self) -> List<Change> {
 
   var changes = List<Change>()
   for constraint in 0..@penalties.size {
+    // The constraints so far have been adapted, and the rest are untouched. Spelling that out keeps
+    // the search short in a user's project, which gets none of the saved proofs.
     invariant @penalties.size == old @penalties.size
     invariant every i in constraint..@penalties.size { @penalties[i] == old @penalties[i] }
     invariant every i in 0..constraint {
       @penalties[i].starts_round_after(old @penalties[i], may_fade)
     }
 
+    // Each has moved by the rule that applies to it.
     invariant every i in 0..constraint {
       if (old self).missed_the_dead_ends(i) {
         @penalties[i].weight == (old @penalties[i]).weight
@@ -458,6 +461,7 @@ pub fn Tuner.end_round(edit self) -> List<Change> {
       }
     }
 
+    // The changes so far are in order and real, and none is left out.
     invariant every i in 1..changes.size { changes[i - 1].constraint < changes[i].constraint }
     invariant every change in changes {
       change.constraint < constraint and change.is_between(old @penalties, @penalties)

@@ -207,9 +207,6 @@ pub fn play_round(edit tuner: Tuner<Int>, visits: [Visit], watched: Size) {
     invariant (tuner.tallies(watched).round.total > 0 and tuner.round_so_far is :had_valid)
       or every i in 0..at { not visits[i].is_valid(tuner.penalties.size) }
 
-    invariant tuner.penalties.size == start.penalties.size
-      and every i, each in tuner.penalties { each.weight == start.penalties[i].weight }
-
     invariant not tuner.missed_the_dead_ends(watched)
       or (was_late and every i in 0..at { not visits[i].is_counted_dead_end(start) })
 
@@ -238,9 +235,8 @@ pub fn play_twin_rounds(edit tuner: Tuner<Int>, edit twin: Tuner<Int>, steps: [R
   spec start = tuner
   var had_valid = false
   for at, step in steps {
+    // The twin misses only the reports that aren't dead ends.
     invariant agree_on_dead_ends(tuner, twin)
-    invariant tuner.patience == twin.patience and tuner.dry_rounds == twin.dry_rounds
-    invariant tuner.has_position() == start.has_position() and cost_of(tuner) == cost_of(start)
     invariant round_after(start, steps[..at]).describes(tuner)
     invariant (tuner.round_so_far is :had_valid) == (had_valid or twin.round_so_far is :had_valid)
     invariant if round_after(start, steps[..at]).has_counted_dead_end {
@@ -253,12 +249,8 @@ pub fn play_twin_rounds(edit tuner: Tuner<Int>, edit twin: Tuner<Int>, steps: [R
     invariant tuner.dead_end_count() >= start.dead_end_count()
 
     spec so_far = round_after(start, steps[..at])
-    prove round_after(start, steps[..at + 1]) == so_far.after(step, start)
     match step {
-      :add(added) => {
-        proof same_weights_same_penalty(so_far.penalties, tuner.penalties, so_far.violations)
-        add_to_twins(edit tuner, edit twin, added)
-      }
+      :add(added) => add_to_twins(edit tuner, edit twin, added)
       :visit(visit) => {
         prove if visit.violations.size == so_far.penalties.size {
           total_penalty(so_far.penalties, visit.violations)
@@ -280,7 +272,6 @@ pub fn play_twin_rounds(edit tuner: Tuner<Int>, edit twin: Tuner<Int>, steps: [R
     _ = twin.report(0, 0, List.filled(twin.penalties.size, 0), false) catch _ {}
   }
 
-  prove agree_on_dead_ends(tuner, twin)
   end_twin_rounds(edit tuner, edit twin)
 }
 

@@ -65,8 +65,6 @@ proof fn addition_adds_up(penalties: [Penalty], violations: [Int], added: Penalt
     == total_penalty(penalties, violations) + added.weight * violation
 
   same_weights_same_penalty(penalties + [added], penalties, violations)
-  prove total_penalty(penalties + [added], violations + [violation])
-    == total_penalty(penalties + [added], violations) + added.weight * violation
 }
 
 proof fn move_adds_up(penalties: [Penalty], violations: [Int], pairs: [Pair]) {
