@@ -202,6 +202,7 @@ fn Tuner.check_pairs(self, pairs: [Pair]) fails Refusal {
   }
 }
 
+// Counts a break of each constraint that's listed.
 fn count_broken(edit penalties: [Penalty], broken: [Int], is_dead_end: Bool) {
   proved require is_increasing(broken)
     and every constraint in broken { 0 <= constraint < penalties.size }

@@ -331,6 +331,7 @@ pub fn Tuner.report(
   Outcome { score, is_new_best }
 }
 
+// Counts a break of each constraint that the full list breaks.
 fn count_violations(edit penalties: [Penalty], violations: [Int], is_dead_end: Bool) {
   proved require violations.size == penalties.size
 

@@ -1,6 +1,6 @@
 #!/bin/sh
 # Ships a program for each promise, with each call alone, and with all of them for each type of
-# candidate. Run it from the package's top after changing a claim. It takes about half an hour.
+# candidate. Run it from the package's top after changing a claim. It takes about ten minutes.
 . test/support/programs.sh
 
 for promise in nothing claims terminate 'only panic explicitly' 'not panic'; do
