@@ -20,7 +20,7 @@ None.
 14. Only starting a search, ending a round, the calls that take a full list and an occasional addition take time in proportion to the number of constraints.
 15. Adding constraints before the first report gives the same answers as starting with them.
 16. An addition leaves the other constraints' numbers, weights and tallies, the round and the count of dry rounds as they were. Saying that the best satisfies it counts nothing, and changes nothing but whether the best is kept.
-17. A sound program that uses the package can be proved and released, whichever calls it makes, with or without anything cached.
+17. A sound program that uses the package can be proved and released, whichever calls it makes, with or without anything cached. Under `must not panic`, it has to show that it makes fewer than 2^63 reports.
 
 ## Other rules
 - Of valid candidates that tie on cost, the one that was reported first stays the best.

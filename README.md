@@ -281,6 +281,8 @@ proved require tuner.report_count() < Int.max_value()
 claim never panics
 ```
 
+In a loop `for i in 0..n` that reports once each time, `invariant tuner.report_count() <= i` shows that.
+
 ## What's proved
 **Weights and rounds**
 - Any settings in the ranges above can start a search, and a `Constraint` or a `Tuner` never holds any others.
