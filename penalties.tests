@@ -211,6 +211,39 @@ test "a weight stops at its bounds" {
   expect weight_after(huge, "B") == largest
 }
 
+test "a fixed weight is never among the changes" {
+  fixed = Constraint { start_weight: 30, min_weight: 30, max_weight: 30 }
+  var tuner = Tuner<Text>.new([fixed, Constraint {}])
+  expect tuner.report("stuck", 0, [1, 1], is_dead_end: true).score == 130
+  expect tuner.end_round() == [Change { constraint: 1, before: 100, after: 120 }]
+
+  _ = tuner.report("valid", 0, [0, 0], is_dead_end: true)
+  expect tuner.end_round() == [Change { constraint: 1, before: 120, after: 100 }]
+  expect tuner.penalties[0].weight == 30
+}
+
+test "a default weight can outgrow a large violation, so that reports are refused" {
+  var tuner = Tuner<Text>.new([Constraint {}])
+  for _ in 0..88 {
+    _ = tuner.report("stuck", 0, [10_000_000_000], is_dead_end: true)
+    _ = tuner.end_round()
+  }
+
+  expect tuner.penalties[0].weight == 937_508_024
+  expect tuner.report("stuck", 0, [10_000_000_000], is_dead_end: true) fails :score_too_large
+  expect tuner.end_round().is_empty() and tuner.dry_rounds == 88
+}
+
+test "a lower maximum keeps a large violation's score in range" {
+  var tuner = Tuner<Text>.new([Constraint { max_weight: 100_000_000 }]), last_score = 0
+  for _ in 0..100 {
+    last_score = tuner.report("stuck", 0, [10_000_000_000], is_dead_end: true).score
+    _ = tuner.end_round()
+  }
+
+  expect tuner.penalties[0].weight == 100_000_000 and last_score == 1_000_000_000_000_000_000
+}
+
 test "ending a round returns the weights that moved, and later scores use them" {
   var tuner = tuner_with([100, 1, 60])
   expect tuner.report("stuck", 7, [2, 0, 0], is_dead_end: true).score == 207

@@ -1,6 +1,6 @@
 // Adds constraints during a search, as a user does.
 
-import penalties { Best, Constraint, Tallies, Tally, Tuner }
+import penalties { Best, Constraint, Refusal, Tallies, Tally, Tuner }
 
 const a = 0
 const b = 1
@@ -52,6 +52,21 @@ test "a constraint that's added in mid-round is judged by its own tallies" {
 
   _ = tuner.end_round()
   expect weights(tuner) == [110, 83, 120]
+}
+
+test "constraints that join one round at different times each have their own tallies" {
+  var tuner = Tuner<Text>.new([Constraint {}])
+  _ = tuner.report("first", 0, [1], is_dead_end: true)
+  _ = tuner.add_constraint(Constraint {})
+  _ = tuner.report("second", 0, [1, 1], is_dead_end: true)
+  _ = tuner.add_constraint(Constraint {})
+  _ = tuner.report("third", 0, [1, 0, 0], is_dead_end: false)
+  expect tuner.tallies(a).round == Tally { satisfied: 0, total: 3 }
+  expect tuner.tallies(b).round == Tally { satisfied: 1, total: 2 }
+  expect tuner.tallies(c).round == Tally { satisfied: 1, total: 1 }
+
+  _ = tuner.end_round()
+  expect weights(tuner) == [120, 120, 100] and tuner.dry_rounds == 1
 }
 
 test "a weight stays if all of the round's dead ends came before it was added" {
@@ -182,6 +197,32 @@ test "the best can satisfy a new constraint that the position breaks" {
   _ = tuner.set_position(50, [(a, 2)])
   expect tuner.add_constraint(Constraint {}, 1, is_satisfied_by_best: true) == c
   expect tuner.position_score() == 350 and tuner.best == best
+}
+
+test "an addition that's refused keeps the best, whether or not it's vouched for" {
+  is_satisfied_by_best = each(false, true)
+  (violation, refusal) =
+    each((-1, Refusal.negative_violation(c)), (100_000_000_000_000_000, Refusal.score_too_large))
+
+  var tuner = two_constraints()
+  _ = tuner.report("1", 10, [0, 0], is_dead_end: false)
+  _ = tuner.set_position(50, [(a, 2)])
+  expect tuner.add_constraint(Constraint {}, violation, is_satisfied_by_best) fails refusal
+  expect tuner.penalties.size == 2 and tuner.position_score() == 250
+  expect tuner.best == Best<Text> { candidate: "1", cost: 10 }
+}
+
+test "the caller's word is taken even if the best was reported from the position" {
+  var tuner = two_constraints()
+  _ = tuner.set_position(10, [])
+  _ = tuner.report_position("1", is_dead_end: true)
+  _ = tuner.add_constraint(Constraint {}, 1, is_satisfied_by_best: true)
+  expect tuner.best == Best<Text> { candidate: "1", cost: 10 } and tuner.position_score() == 110
+
+  _ = tuner.report_position("1", is_dead_end: true)
+  _ = tuner.end_round()
+  expect weights(tuner) == [83, 83, 120] and tuner.position_score() == 130
+  expect tuner.dry_rounds == 0
 }
 
 test "adding constraints before the first report is the same as starting with them" {
