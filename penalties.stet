@@ -7,7 +7,7 @@ pub module
 // generic.
 must only panic explicitly
 
-part moves, proofs/sums
+part moves, proofs/for_laws, proofs/sums
 
 import ./index_set { is_increasing }
 import ./penalty
@@ -498,33 +498,11 @@ pub spec fn breaks_nothing(violations: [Int]) -> Bool {
 
 pub spec fn Tuner.report_count(self) -> Int { @reports.overall }
 
-internal spec fn Tuner.dead_end_count(self) -> Int { @reports.dead_ends }
-
 internal spec fn Tuner.has_dead_end(self) -> Bool { @reports.dead_ends > 0 }
 
 // Whether this round has had dead ends, and all came before the constraint was added.
 pub spec fn Tuner.missed_the_dead_ends(self, constraint: Int) -> Bool {
   @has_dead_end() and ((@tallies(constraint).dead_ends.total == 0) catch _ { false })
-}
-
-// Whether this is as `new` would make it from these arguments, apart from its position.
-internal spec fn Tuner.is_unreported(self, constraints: [Constraint], patience: Int) -> Bool {
-  @reports.overall == 0
-    and @best is none
-    and @patience == patience
-    and @round_so_far is :empty
-    and @penalties.size == constraints.size
-    and every i, constraint in constraints {
-      @penalties[i].constraint == constraint and @penalties[i].weight == constraint.start_weight
-    }
-}
-
-internal spec fn Tuner.is_placed_like(self, other: Tuner<Candidate>) -> Bool {
-  @position.cost == other.position.cost and if @has_position() { @full_list() == other.full_list() }
-}
-
-internal spec fn Tuner.is_same_apart_from_best(self, other: Tuner<Candidate>) -> Bool {
-  identical(self, Tuner { ..other, best: @best })
 }
 
 pub spec fn Tuner.can_score(self, cost: Int, violations: [Int]) -> Bool {
@@ -560,19 +538,4 @@ spec fn Change.is_between(self, before: [Penalty], after: [Penalty]) -> Bool {
     and @before == before[@constraint].weight
     and @after == after[@constraint].weight
     and @before != @after
-}
-
-internal proof fn unreported_tuners_are_identical(
-  a: Tuner<Int>,
-  b: Tuner<Int>,
-  constraints: [Constraint],
-  patience: Int,
-) {
-  require a.is_unreported(constraints, patience) and b.is_unreported(constraints, patience)
-  require a.is_placed_like(b)
-
-  claim identical(a, b)
-
-  same_violations_same_position(a.position, b.position)
-  prove a.penalties == b.penalties
 }
