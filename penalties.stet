@@ -7,7 +7,7 @@ pub module
 // generic.
 must only panic explicitly
 
-part moves, proofs/for_laws, proofs/sums
+part moves, rounds, proofs/for_laws, proofs/sums
 
 import ./index_set { is_increasing }
 import ./penalty
@@ -306,7 +306,6 @@ pub fn Tuner.report(
     identical(@best, old @best)
   }
 
-  claim @penalties.size == old @penalties.size
   claim if succeeds { @reports.is_one_more_than(old @reports, is_dead_end) }
   claim if succeeds {
     every i, violation in violations {
@@ -387,109 +386,6 @@ pub fn Tuner.tallies(self, constraint: Int) -> Tallies fails Refusal {
   @roster.seen_by(constraint, @reports).tallies(named.breaks)
 }
 
-// Adapts the weights to this round's reports, starts a new round, and returns the weights that
-// moved. A constraint gains weight if the dead ends satisfied it less often than its target, and
-// loses weight if they satisfied it more often. In a round with no dead end, it loses weight if the
-// round as a whole satisfied it more often than its target. No weight fades once the dry rounds in
-// a row, including this one, have reached the patience. If the round had dead ends, and all came
-// before a constraint was added, its weight stays.
-//
-// Scores from before a change can't be compared with later ones, so score any that you kept again.
-pub fn Tuner.end_round(edit self) -> List<Change> {
-  claim never panics
-  claim @penalties.size == old @penalties.size
-  claim every i, after in @penalties {
-    if (old self).missed_the_dead_ends(i) {
-      after.weight == (old @penalties[i]).weight
-    } else if @dry_rounds < @patience {
-      after.has_adapted(old @penalties[i], (old self).tallies(i))
-    } else {
-      after.has_adapted_without_fading(old @penalties[i], (old self).tallies(i))
-    }
-  }
-
-  claim every i in 0..@penalties.size { @tallies(i).starts_round_after((old self).tallies(i)) }
-  claim @round_so_far is :empty and not @has_dead_end()
-  claim if old @round_so_far == :dry { @dry_rounds == old @dry_rounds + 1 }
-  claim if old @round_so_far == :had_valid { @dry_rounds == 0 }
-  claim if old @round_so_far == :empty { @dry_rounds == old @dry_rounds }
-
-  // A constraint that was satisfied throughout the round never gains weight.
-  claim every i, before in old @penalties {
-    if (old self).tallies(i).round.satisfied == (old self).tallies(i).round.total {
-      @penalties[i].weight <= before.weight
-    }
-  }
-
-  // No round makes a weight lurch: the larger of the old and the new is within one step of the
-  // smaller, give or take 1 for rounding.
-  claim every i, before in old @penalties { @penalties[i].is_within_a_step_of(before.weight) }
-
-  // Each change that's returned is real, they're in order, and none is left out.
-  claim every change in result { change.is_between(old @penalties, @penalties) }
-  claim every i in 1..result.size { result[i - 1].constraint < result[i].constraint }
-  claim every i, before in old @penalties {
-    @penalties[i].weight == before.weight or any change in result { change.constraint == i }
-  }
-
-  match @round_so_far {
-    :empty => {}
-    :dry => @dry_rounds += 1
-    :had_valid => @dry_rounds = 0
-  }
-
-  @round_so_far = :empty
-  may_fade = @dry_rounds < @patience
-
-  var changes = List<Change>()
-  for constraint in 0..@penalties.size {
-    // The constraints so far have been adapted, and the rest are untouched. Spelling that out keeps
-    // the search short in a user's project, which gets none of the saved proofs.
-    invariant @penalties.size == old @penalties.size
-    invariant every i in constraint..@penalties.size { @penalties[i] == old @penalties[i] }
-    invariant every i in 0..constraint {
-      @penalties[i].starts_round_after(old @penalties[i], may_fade)
-    }
-
-    // Each has moved by the rule that applies to it.
-    invariant every i in 0..constraint {
-      if (old self).missed_the_dead_ends(i) {
-        @penalties[i].weight == (old @penalties[i]).weight
-      } else if may_fade {
-        @penalties[i].has_adapted(old @penalties[i], (old self).tallies(i))
-      } else {
-        @penalties[i].has_adapted_without_fading(old @penalties[i], (old self).tallies(i))
-      }
-    }
-
-    // The changes so far are in order and real, and none is left out.
-    invariant every i in 1..changes.size { changes[i - 1].constraint < changes[i].constraint }
-    invariant every change in changes {
-      change.constraint < constraint and change.is_between(old @penalties, @penalties)
-    }
-
-    invariant every i in 0..constraint {
-      @penalties[i].weight == (old @penalties[i]).weight
-        or any change in changes { change.constraint == i }
-    }
-
-    before = @penalties[constraint].weight
-    tallies = @roster.seen_by(constraint, @reports).tallies(@penalties[constraint].breaks)
-    prove tallies == (old self).tallies(constraint)
-
-    // Its other reports can't stand in for dead ends that it was added too late for.
-    was_too_late = @reports.dead_ends > 0 and tallies.dead_ends.total == 0
-    @penalties[constraint].end_round(tallies, may_fade and not was_too_late)
-    after = @penalties[constraint].weight
-    if after != before { changes.push(Change { constraint, before, after }) }
-  }
-
-  @reports.start_round()
-  @roster.start_round()
-  @position_penalty = add_up_penalty(@penalties, @position)
-  changes
-}
-
 // The claims above are written in terms of these definitions, which are never compiled.
 
 pub spec fn breaks_nothing(violations: [Int]) -> Bool {
@@ -497,13 +393,6 @@ pub spec fn breaks_nothing(violations: [Int]) -> Bool {
 }
 
 pub spec fn Tuner.report_count(self) -> Int { @reports.overall }
-
-internal spec fn Tuner.has_dead_end(self) -> Bool { @reports.dead_ends > 0 }
-
-// Whether this round has had dead ends, and all came before the constraint was added.
-pub spec fn Tuner.missed_the_dead_ends(self, constraint: Int) -> Bool {
-  @has_dead_end() and ((@tallies(constraint).dead_ends.total == 0) catch _ { false })
-}
 
 pub spec fn Tuner.can_score(self, cost: Int, violations: [Int]) -> Bool {
   violations.size == @penalties.size
@@ -531,11 +420,4 @@ pub spec fn Tuner.is_first_problem(self, problem: Problem, cost: Int, violations
 
 pub spec fn total_penalty(penalties: [Penalty], violations: [Int]) -> Int {
   range_list(0, min(penalties.size, violations.size)).sum(i => penalties[i].weight * violations[i])
-}
-
-spec fn Change.is_between(self, before: [Penalty], after: [Penalty]) -> Bool {
-  0 <= @constraint < min(before.size, after.size)
-    and @before == before[@constraint].weight
-    and @after == after[@constraint].weight
-    and @before != @after
 }

@@ -39,7 +39,10 @@ internal fn Penalty.new(constraint: Constraint) -> Penalty {
 
 internal fn Penalty.record_break(edit self, is_dead_end: Bool) { @breaks.add(is_dead_end) }
 
-internal fn Penalty.end_round(edit self, tallies: Tallies, may_fade: Bool) {
+internal fn Penalty.start_round(edit self) { @breaks.start_round() }
+
+// Moves the weight by a round's tallies. `may_fade` is false once the patience has run out.
+internal fn Penalty.adapt(edit self, tallies: Tallies, may_fade: Bool) {
   claim if may_fade {
     @has_adapted(old self, tallies)
   } else {
@@ -49,11 +52,9 @@ internal fn Penalty.end_round(edit self, tallies: Tallies, may_fade: Bool) {
   claim @constraint == old @constraint and @is_within_a_step_of(old @weight)
   claim may_fade or @weight >= old @weight
   claim tallies.dead_ends.satisfied < tallies.dead_ends.total or @weight <= old @weight
-  claim may_fade or tallies.dead_ends.total > 0 or @weight == old @weight
-  claim @breaks.round == 0 and @breaks.overall == old @breaks.overall
+  claim @breaks == old @breaks
 
   @weight = @next_weight(tallies, may_fade)
-  @breaks.start_round()
 }
 
 // The move is in proportion to the distance from the target, so that rises and falls cancel out at
@@ -139,11 +140,9 @@ pub spec fn Penalty.is_within_a_step_of(self, other: Int) -> Bool {
     and other * 100 < (@weight + 1) * (100 + @constraint.step_percent)
 }
 
-// What's true of `before` after a round, whichever rule moved its weight.
-internal spec fn Penalty.starts_round_after(self, before: Penalty, may_fade: Bool) -> Bool {
+// The limits on a weight's move in one round, whichever rule moved it.
+internal spec fn Penalty.has_moved_within_limits(self, before: Penalty, may_fade: Bool) -> Bool {
   @constraint == before.constraint
-    and @breaks.round == 0
-    and @breaks.overall == before.breaks.overall
     and @is_within_a_step_of(before.weight)
     and (may_fade or @weight >= before.weight)
     and (before.breaks.round > 0 or @weight <= before.weight)
