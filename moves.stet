@@ -17,11 +17,10 @@ pub fn Tuner.set_position(edit self, cost: Int, pairs: [Pair]) -> Int fails Refu
 
   @check_pairs(pairs)
   proof position_adds_up(@penalties, pairs)
-  proof penalty_is_bounded(@penalties, full_list)
-  score = add_penalties(@penalties, cost, pairs)
+  score = score_with_pairs(@penalties, cost, pairs)
   @position.mend_all()
-  @position.move(cost, pairs)
-  @position_penalty = i128(score) - cost
+  @surcharge = 0
+  @move_position(cost, pairs, score)
   score
 }
 
@@ -37,12 +36,12 @@ pub fn Tuner.try_move(self, cost: Int, pairs: [Pair]) -> Int fails Refusal {
 
   @check_position()
   @check_pairs(pairs)
-  proof penalty_is_bounded(@penalties, @full_list())
+  proof total_is_bounded(@penalties, @full_list())
   proof move_adds_up(@penalties, @full_list(), pairs)
 
   // The old violations all come off first, so that only the finished position can be too large.
-  kept = penalty_kept(@penalties, @position.violations, @position_penalty, pairs)
-  add_penalties(@penalties, kept + cost, pairs)
+  kept = surcharge_without_pairs(@penalties, @position.violations, @surcharge, pairs)
+  score_with_pairs(@penalties, kept + cost, pairs)
 }
 
 // Makes a move, and returns the position's new score. This counts nothing.
@@ -58,10 +57,20 @@ pub fn Tuner.make_move(edit self, cost: Int, pairs: [Pair]) -> Int fails Refusal
   }
 
   score = @try_move(cost, pairs)
-  proof penalty_is_bounded(@penalties, full_list)
-  @position.move(cost, pairs)
-  @position_penalty = i128(score) - cost
+  @move_position(cost, pairs, score)
   score
+}
+
+// Makes a move that has already been checked and scored.
+fn Tuner.move_position(edit self, cost: Int, pairs: [Pair], score: Int) {
+  spec full_list = with_pairs((old self).full_list(), pairs)
+
+  proved require are_sound(pairs, @penalties.size) and is_full_list(@penalties, full_list)
+  proved require score == cost + total_penalty(@penalties, full_list)
+
+  proof total_is_bounded(@penalties, full_list)
+  @position.move(cost, pairs)
+  @surcharge = i128(score) - cost
 }
 
 // Does just what `report` would with the position's cost and its full list.
@@ -109,7 +118,7 @@ pub fn Tuner.report_position(edit self, candidate: Candidate, is_dead_end: Bool)
   broken = @position.broken_constraints()
   is_new_best = @count_report(candidate, @position_cost(), broken.is_empty(), is_dead_end)
   count_broken(edit @penalties, broken, is_dead_end)
-  proof same_weights_same_penalty(@penalties, old @penalties, full_list)
+  proof same_weights_same_total(@penalties, old @penalties, full_list)
   Outcome { score, is_new_best }
 }
 
@@ -131,8 +140,8 @@ pub fn Tuner.position_score(self) -> Int fails Refusal {
     fails :score_too_large
   }
 
-  proof penalty_is_bounded(@penalties, @full_list())
-  Int.of(@position_penalty + @position_cost()) else fail :score_too_large
+  proof total_is_bounded(@penalties, @full_list())
+  Int.of(@surcharge + @position_cost()) else fail :score_too_large
 }
 
 // Returns how far the position breaks a constraint.
@@ -221,68 +230,6 @@ fn count_broken(edit penalties: [Penalty], broken: [Int], is_dead_end: Bool) {
   }
 }
 
-// Returns what's left of a full list's penalty without the constraints that the pairs name.
-fn penalty_kept(penalties: [Penalty], violations: [Int], total: i128, pairs: [Pair]) -> i128 {
-  proved require is_full_list(penalties, violations) and are_sound(pairs, penalties.size)
-  proved require total == total_penalty(penalties, violations)
-
-  claim result == total - penalty_replaced(penalties, violations, pairs) and 0 <= result <= total
-
-  proof replaced_is_part_of_total(penalties, violations, pairs)
-  var kept = total
-  for at, (constraint, _) in pairs {
-    // What comes off is part of the total, so this can't go below 0.
-    invariant kept == total - penalty_replaced(penalties, violations, pairs[..at])
-    invariant kept >= 0
-
-    proof replaced_is_part_of_total(penalties, violations, pairs[..at + 1])
-    kept -= i128(penalties[constraint].weight) * violations[constraint]
-  }
-
-  kept
-}
-
-// Adds each pair's violation times its weight to a score. No term is negative, so once the sum is
-// too large, so is the finished one.
-fn add_penalties(penalties: [Penalty], start: i128, pairs: [Pair]) -> Int fails Refusal {
-  proved require are_sound(pairs, penalties.size) and start >= min_int
-
-  spec total = start + penalty_of_pairs(penalties, pairs)
-  claim if total <= max_int { succeeds and result == total } else { fails :score_too_large }
-
-  prove penalty_of_pairs(penalties, pairs) >= 0
-  var score = Int.of(start) else fail :score_too_large
-  for at, (constraint, violation) in pairs {
-    invariant score == start + penalty_of_pairs(penalties, pairs[..at])
-
-    prove penalty_of_pairs(penalties, pairs[..at + 1]) <= penalty_of_pairs(penalties, pairs)
-    score =
-      Int.of(i128(penalties[constraint].weight) * violation + score) else fail :score_too_large
-  }
-
-  score
-}
-
-// Works out the position's penalty afresh, for when the weights have changed.
-fn add_up_penalty(penalties: [Penalty], position: Position) -> i128 {
-  proved require position.violations.size == penalties.size
-  proved require position.violations.sum() <= max_u64
-
-  claim result == total_penalty(penalties, position.violations)
-
-  var total = i128(0)
-  for i, violation in position.violations {
-    invariant total == total_penalty(penalties, position.violations[..i])
-    invariant 0 <= total <= max_int * position.violations[..i].sum()
-
-    prove position.violations[..i].sum() + violation <= max_u64
-    prove penalties[i].weight * violation <= max_int * violation
-    if violation > 0 { total += i128(penalties[i].weight) * violation }
-  }
-
-  total
-}
-
 // The claims above are written in terms of these definitions, which are never compiled.
 
 pub spec fn Tuner.has_position(self) -> Bool { @position.cost is not none }
@@ -333,12 +280,4 @@ spec fn Tuner.is_first_fault(self, refusal: Refusal, pairs: [Pair]) -> Bool {
         pairs[at].1 < 0 and refusal is :negative_violation(named) and named == pairs[at].0
       }
   }
-}
-
-spec fn penalty_of_pairs(penalties: [Penalty], pairs: [Pair]) -> Int {
-  pairs.sum(pair => if 0 <= pair.0 < penalties.size {
-    penalties[pair.0].weight * pair.1
-  } else {
-    0
-  })
 }

@@ -7,7 +7,7 @@ pub module
 // generic.
 must only panic explicitly
 
-part moves, rounds, proofs/for_laws, proofs/sums
+part moves, rounds, sums, proofs/for_laws, proofs/sums
 
 import ./index_set { is_increasing }
 import ./penalty
@@ -102,12 +102,12 @@ pub type Tuner<Candidate: Owned + Copy> {
   reports: Counts = Counts.new(),
   roster: Roster,
   position: Position,
-  // The position's score, less its cost. It's kept so that a move only has to adjust it.
-  position_penalty: i128 = 0,
+  // What the position's violations add to its cost. It's kept so that a move only has to adjust it.
+  surcharge: i128 = 0,
 }
   claim @position.violations.size == @penalties.size
   claim @has_position() or breaks_nothing(@position.violations)
-  claim @position_penalty == total_penalty(@penalties, @position.violations)
+  claim @surcharge == total_penalty(@penalties, @position.violations)
   // The score fitted in an Int at the last move, so no weights can make it overflow an i128.
   claim @position.violations.sum() <= max_u64
   claim every pub method except [set_position, make_move, add_constraint] {
@@ -221,14 +221,13 @@ pub fn Tuner.add_constraint(
     @position.cost == old @position.cost and @full_list() == (old self).full_list() + [violation]
   }
 
-  proof penalty_is_bounded(@penalties, @full_list())
+  proof total_is_bounded(@penalties, @full_list())
   number = @penalties.size
   if violation != 0 {
-    cost = @position_cost()
+    @check_position()
     if violation < 0 { fail :negative_violation(number) }
-    added_penalty = i128(constraint.start_weight) * violation
-    new_score = Int.of(added_penalty + @position_score()) else fail :score_too_large
-    @position_penalty = i128(new_score) - cost
+    @surcharge =
+      surcharge_with_addition(@surcharge, @position_score(), constraint.start_weight, violation)
   }
 
   proof addition_adds_up(@penalties, @full_list(), Penalty.new(constraint), violation)
@@ -326,7 +325,7 @@ pub fn Tuner.report(
   is_valid = violations.all(violation => violation == 0)
   is_new_best = @count_report(candidate, cost, is_valid, is_dead_end)
   count_violations(edit @penalties, violations, is_dead_end)
-  proof same_weights_same_penalty(@penalties, old @penalties, @position.violations)
+  proof same_weights_same_total(@penalties, old @penalties, @position.violations)
   Outcome { score, is_new_best }
 }
 
@@ -416,8 +415,4 @@ pub spec fn Tuner.is_first_problem(self, problem: Problem, cost: Int, violations
         and cost + total_penalty(@penalties, violations[..last + 1]) > max_int
     }
   }
-}
-
-pub spec fn total_penalty(penalties: [Penalty], violations: [Int]) -> Int {
-  range_list(0, min(penalties.size, violations.size)).sum(i => penalties[i].weight * violations[i])
 }

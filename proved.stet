@@ -9,7 +9,7 @@ part laws/dead_ends, laws/additions, laws/best
 
 import ./penalties {
   Best, Constraint, Outcome, Pair, Patience, Penalty, Tallies, Tuner, breaks_nothing,
-  same_weights_same_penalty, total_penalty, unreported_tuners_are_identical,
+  same_weights_same_total, total_penalty, unreported_tuners_are_identical,
 }
 import ./position { pairs_replace_violations, with_pairs }
 

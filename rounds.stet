@@ -53,7 +53,7 @@ pub fn Tuner.end_round(edit self) -> List<Change> {
   }
 
   changes = adapt_weights(edit @penalties, @roster, @reports, may_fade: @dry_rounds < @patience)
-  @position_penalty = add_up_penalty(@penalties, @position)
+  @surcharge = surcharge_of_position(@penalties, @position)
 
   @round_so_far = :empty
   @reports.start_round()
@@ -75,18 +75,20 @@ fn adapt_weights(
   claim lists_changes(result, old penalties, penalties, penalties.size)
 
   var changes = List<Change>()
-  for constraint in 0..penalties.size {
+  for constraint, edit each in penalties {
     invariant are_adapted(penalties, old penalties, roster, reports, may_fade, constraint)
     invariant lists_changes(changes, old penalties, penalties, constraint)
 
-    edit each = penalties[constraint]
-    before = each.weight
     tallies = roster.seen_by(constraint, reports).tallies(each.breaks)
-
-    // Its other reports can't stand in for dead ends that it was added too late for.
-    was_too_late = reports.dead_ends > 0 and tallies.dead_ends.total == 0
-    if not was_too_late { each.adapt(tallies, may_fade) }
     each.start_round()
+
+    // A round with a dead end goes by its dead ends, so a constraint that was added after all of
+    // them has nothing to go by.
+    judged = if reports.dead_ends > 0 { tallies.dead_ends } else { tallies.round }
+    if judged.total == 0 { continue }
+
+    before = each.weight
+    each.adapt(tallies, may_fade)
     if each.weight != before {
       changes.push(Change { constraint, before, after: each.weight })
     }

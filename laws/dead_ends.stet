@@ -43,7 +43,7 @@ pub fn play_twin_rounds(edit tuner: Tuner<Int>, edit twin: Tuner<Int>, steps: [R
           total_penalty(so_far.penalties, visit.violations)
             == total_penalty(tuner.penalties, visit.violations)
         } by {
-          same_weights_same_penalty(so_far.penalties, tuner.penalties, visit.violations)
+          same_weights_same_total(so_far.penalties, tuner.penalties, visit.violations)
         }
 
         report_to_twins(edit tuner, edit twin, visit)

@@ -2,20 +2,7 @@
 
 part of penalties
 
-// What the constraints that the pairs name add to the full list's score.
-spec fn penalty_replaced(penalties: [Penalty], violations: [Int], pairs: [Pair]) -> Int {
-  pairs.sum(pair => if 0 <= pair.0 < min(penalties.size, violations.size) {
-    penalties[pair.0].weight * violations[pair.0]
-  } else {
-    0
-  })
-}
-
-spec fn is_full_list(penalties: [Penalty], violations: [Int]) -> Bool {
-  violations.size == penalties.size and every violation in violations { violation >= 0 }
-}
-
-proof fn penalty_is_bounded(penalties: [Penalty], violations: [Int]) {
+proof fn total_is_bounded(penalties: [Penalty], violations: [Int]) {
   require is_full_list(penalties, violations)
   decreases violations.size
 
@@ -24,7 +11,7 @@ proof fn penalty_is_bounded(penalties: [Penalty], violations: [Int]) {
 
   if violations.size > 0 {
     last = violations.size - 1
-    penalty_is_bounded(penalties[..last], violations[..last])
+    total_is_bounded(penalties[..last], violations[..last])
     prove violations[last]
       <= penalties[last].weight * violations[last]
       <= max_int * violations[last]
@@ -51,7 +38,7 @@ proof fn one_violation_changes(penalties: [Penalty], violations: [Int], at: Int,
   )
 }
 
-internal proof fn same_weights_same_penalty(a: [Penalty], b: [Penalty], violations: [Int]) {
+internal proof fn same_weights_same_total(a: [Penalty], b: [Penalty], violations: [Int]) {
   require violations.size <= min(a.size, b.size)
   require every i in 0..violations.size { a[i].weight == b[i].weight }
 
@@ -64,7 +51,7 @@ proof fn addition_adds_up(penalties: [Penalty], violations: [Int], added: Penalt
   claim total_penalty(penalties + [added], violations + [violation])
     == total_penalty(penalties, violations) + added.weight * violation
 
-  same_weights_same_penalty(penalties + [added], penalties, violations)
+  same_weights_same_total(penalties + [added], penalties, violations)
 }
 
 proof fn move_adds_up(penalties: [Penalty], violations: [Int], pairs: [Pair]) {
@@ -74,8 +61,8 @@ proof fn move_adds_up(penalties: [Penalty], violations: [Int], pairs: [Pair]) {
   claim is_full_list(penalties, with_pairs(violations, pairs))
   claim total_penalty(penalties, with_pairs(violations, pairs))
     == total_penalty(penalties, violations)
-      - penalty_replaced(penalties, violations, pairs)
-      + penalty_of_pairs(penalties, pairs)
+      - removed_by_pairs(penalties, violations, pairs)
+      + added_by_pairs(penalties, pairs)
 
   if pairs.last() is some(last) {
     rest = pairs[..pairs.size - 1]
@@ -85,16 +72,16 @@ proof fn move_adds_up(penalties: [Penalty], violations: [Int], pairs: [Pair]) {
   }
 }
 
-proof fn replaced_is_part_of_total(penalties: [Penalty], violations: [Int], pairs: [Pair]) {
+proof fn removed_is_part_of_total(penalties: [Penalty], violations: [Int], pairs: [Pair]) {
   require is_full_list(penalties, violations) and are_sound(pairs, penalties.size)
   decreases pairs.size
 
-  claim 0 <= penalty_replaced(penalties, violations, pairs) <= total_penalty(penalties, violations)
+  claim 0 <= removed_by_pairs(penalties, violations, pairs) <= total_penalty(penalties, violations)
 
   if pairs.last() is some(last) {
     rest = pairs[..pairs.size - 1]
     mended = violations.with_item_at(last.0, 0)
-    replaced_is_part_of_total(penalties, mended, rest)
+    removed_is_part_of_total(penalties, mended, rest)
     one_violation_changes(penalties, violations, last.0, 0)
   }
 }
@@ -104,7 +91,7 @@ proof fn position_adds_up(penalties: [Penalty], pairs: [Pair]) {
 
   spec full_list = with_pairs(all_satisfied(penalties.size), pairs)
   claim is_full_list(penalties, full_list)
-  claim total_penalty(penalties, full_list) == penalty_of_pairs(penalties, pairs)
+  claim total_penalty(penalties, full_list) == added_by_pairs(penalties, pairs)
 
   move_adds_up(penalties, all_satisfied(penalties.size), pairs)
 }
