@@ -118,7 +118,7 @@ pub fn Tuner.report_position(edit self, candidate: Candidate, is_dead_end: Bool)
   broken = @position.broken_constraints()
   is_new_best = @count_report(candidate, @position_cost(), broken.is_empty(), is_dead_end)
   count_broken(edit @penalties, broken, is_dead_end)
-  proof same_weights_same_total(@penalties, old @penalties, full_list)
+  proof same_weights_same_total(@penalties, old @penalties, full_list)  // For shipping.
   Outcome { score, is_new_best }
 }
 

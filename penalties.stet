@@ -2,9 +2,8 @@
 
 pub module
 
-// Each user's release checks Tuner's methods against this line again, for its own type of
-// candidate. So an index or a sum that takes a claim to prove goes in a function that isn't
-// generic.
+// Every user's release checks this line again. AGENTS.md says what that asks of the code, and
+// explains each line that's marked "For shipping".
 must only panic explicitly
 
 part moves, rounds, sums, proofs/for_laws, proofs/sums
@@ -81,8 +80,7 @@ pub data Outcome { score: Int, is_new_best: Bool }
 // A weight that moved when a round ended. The constraint is named by its index.
 pub data Change { constraint: Int, before: Weight, after: Weight }
 
-// Claims name these and don't call the functions. If a user's program builds one of those, Stet no
-// longer knows that a claim which calls it returns, and won't use that claim for a `must` line.
+// For shipping, claims name these constants and don't call the functions.
 const min_int = Int.min_value()
 const max_int = Int.max_value()
 const max_u64 = u64.max_value()
@@ -230,10 +228,13 @@ pub fn Tuner.add_constraint(
       surcharge_with_addition(@surcharge, @position_score(), constraint.start_weight, violation)
   }
 
+  // For shipping.
   proof addition_adds_up(@penalties, @full_list(), Penalty.new(constraint), violation)
   @penalties.push(Penalty.new(constraint))
   @roster.add(@reports)
-  prove @roster.seen_by(number, @reports).overall == 0
+  prove @roster.seen_by(number, @reports).overall == 0  // For shipping.
+
+  // For shipping.
   prove every i in 0..number {
     @roster.seen_by(i, @reports) == (old @roster).seen_by(i, @reports)
   }
@@ -261,16 +262,18 @@ pub fn Tuner.score(self, cost: Int, violations: [Int]) -> Int fails Problem {
 
   if violations.size != @penalties.size { fail :wrong_count(@penalties.size, violations.size) }
 
-  // This is an i128 since a negative cost can make room for a penalty that an Int wouldn't hold.
+  // This is an i128 since a negative cost can make room for more than an Int would hold.
   var score = i128(cost)
   for i, violation in violations {
-    invariant score == cost + total_penalty(@penalties, violations[..i])
-    invariant every k in 0..i { violations[k] >= 0 }
+    invariant score == cost + total_penalty(@penalties, violations[..i])  // For shipping.
+    invariant every k in 0..i { violations[k] >= 0 }                      // For shipping.
 
     // A negative one isn't taken as 0, since it could be an equality that's broken from below.
     if violation < 0 { fail :negative_violation(i) }
     score += i128(@penalties[i].weight) * violation
-    prove score == cost + total_penalty(@penalties, violations[..i + 1])
+    prove score == cost + total_penalty(@penalties, violations[..i + 1])  // For shipping.
+
+    // For shipping.
     prove if score > max_int { @is_first_problem(:score_too_large, cost, violations) }
     if score > max_int { fail :score_too_large }
   }
@@ -325,7 +328,7 @@ pub fn Tuner.report(
   is_valid = violations.all(violation => violation == 0)
   is_new_best = @count_report(candidate, cost, is_valid, is_dead_end)
   count_violations(edit @penalties, violations, is_dead_end)
-  proof same_weights_same_total(@penalties, old @penalties, @position.violations)
+  proof same_weights_same_total(@penalties, old @penalties, @position.violations)  // For shipping.
   Outcome { score, is_new_best }
 }
 

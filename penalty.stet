@@ -111,7 +111,7 @@ pub spec fn Penalty.weight_by_the_rules(self, tallies: Tallies) -> Int {
 // Whether this is `before` after a round with these tallies, with its weight moved the right way
 // and by the right amount.
 pub spec fn Penalty.has_adapted(self, before: Penalty, tallies: Tallies) -> Bool {
-  opaque
+  opaque  // For shipping.
 
   limits = before.constraint
   moved_rightly = if before.persists_at_dead_ends(tallies) {
@@ -127,14 +127,14 @@ pub spec fn Penalty.has_adapted(self, before: Penalty, tallies: Tallies) -> Bool
 
 // The same while fading is held, when a weight rises as usual and otherwise stays as it is.
 pub spec fn Penalty.has_adapted_without_fading(self, before: Penalty, tallies: Tallies) -> Bool {
-  opaque
+  opaque  // For shipping.
 
   @weight == max(before.weight, before.weight_by_the_rules(tallies))
     and @constraint == before.constraint
 }
 
 pub spec fn Penalty.is_within_a_step_of(self, other: Int) -> Bool {
-  opaque
+  opaque  // For shipping.
 
   (@weight - 1) * 100 < other * (100 + @constraint.step_percent)
     and other * 100 < (@weight + 1) * (100 + @constraint.step_percent)

@@ -44,8 +44,8 @@ internal spec fn Roster.is_kept_for(self, reports: Counts) -> Bool {
   every each in @missed { each.overall > 0 and reports.follows(each) }
 }
 
-// Whether a constraint's breaks can all be among the reports since it joined. Tuner's claims can't
-// ask `seen_by`, since they'd be unprovable in a user's program that doesn't build that function.
+// Whether a constraint's breaks can all be among the reports since it joined. For shipping, this
+// doesn't call `seen_by`.
 internal spec fn Roster.has_seen(self, constraint: Int, reports: Counts, breaks: Counts) -> Bool {
   missed = @missed.get(constraint - @on_time) else return reports.includes(breaks)
   breaks.round <= reports.round - missed.round

@@ -76,8 +76,9 @@ fn adapt_weights(
 
   var changes = List<Change>()
   for constraint, edit each in penalties {
+    // The constraints so far have been adapted, and the rest are untouched.
     invariant are_adapted(penalties, old penalties, roster, reports, may_fade, constraint)
-    invariant lists_changes(changes, old penalties, penalties, constraint)
+    invariant lists_changes(changes, old penalties, penalties, constraint)  // For shipping.
 
     tallies = roster.seen_by(constraint, reports).tallies(each.breaks)
     each.start_round()

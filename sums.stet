@@ -11,11 +11,12 @@ fn score_with_pairs(penalties: [Penalty], start: i128, pairs: [Pair]) -> Int fai
   spec total = start + added_by_pairs(penalties, pairs)
   claim if total <= max_int { succeeds and result == total } else { fails :score_too_large }
 
-  prove added_by_pairs(penalties, pairs) >= 0
+  prove added_by_pairs(penalties, pairs) >= 0  // For shipping.
   var score = Int.of(start) else fail :score_too_large
   for at, (constraint, violation) in pairs {
     invariant score == start + added_by_pairs(penalties, pairs[..at])
 
+    // For shipping.
     prove added_by_pairs(penalties, pairs[..at + 1]) <= added_by_pairs(penalties, pairs)
     score =
       Int.of(i128(penalties[constraint].weight) * violation + score) else fail :score_too_large
@@ -51,9 +52,9 @@ fn surcharge_without_pairs(
   for at, (constraint, _) in pairs {
     // What comes off is part of the total, so this can't go below 0.
     invariant kept == total - removed_by_pairs(penalties, violations, pairs[..at])
-    invariant kept >= 0
+    invariant kept >= 0  // For shipping.
 
-    proof removed_is_part_of_total(penalties, violations, pairs[..at + 1])
+    proof removed_is_part_of_total(penalties, violations, pairs[..at + 1])  // For shipping.
     kept -= i128(penalties[constraint].weight) * violations[constraint]
   }
 

@@ -38,7 +38,7 @@ internal fn Counts.start_round(edit self) { (@round, @dead_ends) = (0, 0) }
 
 // Returns the reports that were made after some earlier ones.
 internal fn Counts.since(self, earlier: Counts) -> Counts {
-  // A `proved require` would stop a user's claim from naming `Tuner.tallies` without running it.
+  // For shipping, these aren't `proved require`s.
   require earlier.dead_ends <= @dead_ends
   require @dead_ends - earlier.dead_ends <= @round - earlier.round <= @overall - earlier.overall
 

@@ -30,6 +30,8 @@ proof fn one_violation_changes(penalties: [Penalty], violations: [Int], at: Int,
       + penalties[at].weight * violation
 
   changed = violations.with_item_at(at, violation)
+
+  // For shipping.
   sum_differs_at(
     range_list(0, violations.size),
     at,
