@@ -4,11 +4,16 @@
 . test/support/programs.sh
 
 for promise in nothing claims terminate 'only panic explicitly' 'not panic'; do
-  cached=by_add
-  for call in $all_calls; do ship "$promise" Text "$call"; done
+  for call in $all_calls; do
+    new_program "$promise" Text int_limits "$call"
+    must_prove_and_release
+  done
 
-  cached=nothing
-  for type in Int Text 'List<Int>' Plan; do ship "$promise" "$type" $all_calls; done
+  for type in Int Text 'List<Int>' Plan; do
+    new_program "$promise" "$type" int_limits $all_calls
+    empty_cache
+    must_prove_and_release
+  done
 done
 
 finish

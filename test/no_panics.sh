@@ -2,5 +2,6 @@
 # Ships a program that makes every call under `must not panic`, in the way that README.md gives.
 . test/support/programs.sh
 
-ship 'not panic' Int $all_calls
+new_program 'not panic' Int int_limits $all_calls
+must_prove_and_release
 finish

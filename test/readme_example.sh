@@ -5,9 +5,9 @@
 # Takes the number of a block of Stet, and what it has to print.
 release_example() {
   awk -v n="$1" '/^```/ { inside = $0 == "```stet" && ++seen == n; next } inside' README.md |
-    new_project
-  must_pass "example $1" release
-  must_print "example $1" "$2"
+    new_project "example $1"
+  must_pass release
+  must_print "$2"
   grep -qF "It prints \`$2\`" README.md || fail "README.md doesn't say what example $1 prints"
   tried_count=$1
 }

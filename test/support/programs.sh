@@ -9,24 +9,27 @@ for name in $(sed -n 's/^pub fn [A-Za-z]*\.\([a-z_]*\).*/\1/p' ./*.stet); do
   echo "$all_calls" | grep -qx "$name" || fail "calls.txt doesn't have $name"
 done
 
-# Takes a promise, a type for the candidates, and the names of some calls. The promise is `nothing`,
-# `claims`, or the rest of a `must` line.
-write_program() {
-  promise=$1 type=$2
-  shift 2
-  case $promise in nothing | claims) ;; *) echo "must $promise" ;; esac
+# Writes the top of a program, with a constant called `candidate`. Takes a promise and the type of
+# the candidates. The promise is `nothing`, `claims`, or the rest of a `must` line.
+write_declarations() {
+  case $1 in nothing | claims) ;; *) echo "must $1" ;; esac
   echo 'import local/penalties { Constraint, Tuner }'
-
-  # A program's own use of a function of std changes what Stet knows of the claims that call it.
   echo 'type Cost = Int where Int.min_value() < it < Int.max_value()'
   echo 'data Plan { rooms: Map<Int, Text>, comfort: F64, cost: Cost }'
-  case $type in
+  case $2 in
     Int) echo 'const candidate = 4' ;;
     Text) echo 'const candidate: Text = "plan"' ;;
     'List<Int>') echo 'const candidate: List<Int> = [4, 2]' ;;
     Plan) echo 'const candidate = Plan { rooms: Map(), comfort: 0.5, cost: 7 }' ;;
   esac
+}
 
+# Takes a promise, a type and the names of some calls. If `int_limits` is among them, the program
+# uses Int's limits too, which changes what Stet knows of any claim that calls those.
+write_program() {
+  promise=$1 type=$2
+  shift 2
+  write_declarations "$promise" "$type"
   awk -F ' [|] ' -v names=" $* " -v promise="$promise" -v type="$type" '
     index(names, " " $1 " ") {
       print "fn use_" $1 "(edit tuner: Tuner<" type ">) {"
@@ -43,15 +46,11 @@ write_program() {
     }
     END {
       print "fn main() {\n  var tuner = Tuner<" type ">.new([Constraint {}])"
-      print "  if Cost.of(tuner.patience) is none { return }\n" uses "}"
+      if (index(names, " int_limits ")) print "  if Cost.of(tuner.patience) is none { return }"
+      print uses "}"
     }
   ' test/support/calls.txt
 }
 
-# Takes what write_program does. The ordinary proof comes first, since a release searches longer.
-ship() {
-  write_program "$@" | new_project
-  if [ "${cached:-}" = nothing ]; then empty_cache; fi
-  must_pass "the program for: $*" prove
-  must_pass "the program for: $*" release
-}
+# Starts a project for the program that write_program makes of these arguments.
+new_program() { write_program "$@" | new_project "the program for: $*"; }

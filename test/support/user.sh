@@ -15,11 +15,12 @@ cp package.stet "$project"
 (cd "$project" && stet add "$package" local/penalties)
 cp -R "$work/now" "$work/added"
 
-# Starts a new project, for the program on standard input.
+# Starts a new project for the program on standard input. Takes its name, for when a check fails.
 new_project() {
   rm -rf "$work/now"
   cp -R "$work/added" "$work/now"
   cat > "$project/src/main.stet"
+  echo "$1" > "$work/name"
 }
 
 # Drops even what adding the package cached, as on a machine that has just checked the project out.
@@ -30,20 +31,24 @@ fail() {
   failures=$((failures + 1))
 }
 
-# Takes a name for the program, and then a command of stet's that has to pass on it.
+# Takes a command of stet's that has to pass on the project.
 must_pass() {
-  tried=$1
-  shift
   if ! (cd "$project" && stet "$@") > "$work/log" 2>&1 < /dev/null; then
-    fail "stet $* of $tried"
+    fail "stet $* of $(cat "$work/name")"
     cat "$work/log" >&2
   fi
 }
 
-# Takes a name for the program, and what its release has to print.
+# The ordinary proof comes first, since a release searches longer.
+must_prove_and_release() {
+  must_pass prove
+  must_pass release
+}
+
+# Takes what the project's release has to print.
 must_print() {
   printed=$("$project/out/main") || printed="no answer"
-  [ "$printed" = "$2" ] || fail "$1 printed: $printed"
+  [ "$printed" = "$1" ] || fail "$(cat "$work/name") printed: $printed"
 }
 
 finish() { [ "$failures" -eq 0 ]; }
