@@ -1,3 +1,5 @@
+import ./tests/helpers { default_tuner, play_stuck_round }
+
 fn tuner_with(weights: [Weight]) -> Tuner<Text> {
   Tuner.new(weights.map(weight => Constraint { start_weight: weight, max_weight: Int.max_value() }))
 }
@@ -159,7 +161,7 @@ test "a weight fades if the dead end satisfies it, whatever the steps before bro
 }
 
 test "ordinary reports make a weight fade only in a round with no dead end" {
-  var tuner = Tuner<Text>.new([Constraint {}])
+  var tuner = default_tuner(1)
   for _ in 0..8 { _ = tuner.report("step", 0, [0], is_dead_end: false) }
   for violation in [0, 1] {
     _ = tuner.report("result", 0, [violation], is_dead_end: true)
@@ -223,11 +225,8 @@ test "a fixed weight is never among the changes" {
 }
 
 test "a default weight can outgrow a large violation, so that reports are refused" {
-  var tuner = Tuner<Text>.new([Constraint {}])
-  for _ in 0..88 {
-    _ = tuner.report("stuck", 0, [10_000_000_000], is_dead_end: true)
-    _ = tuner.end_round()
-  }
+  var tuner = default_tuner(1)
+  for _ in 0..88 { _ = play_stuck_round(edit tuner, [10_000_000_000]) }
 
   expect tuner.penalties[0].weight == 937_508_024
   expect tuner.report("stuck", 0, [10_000_000_000], is_dead_end: true) fails :score_too_large
@@ -258,7 +257,7 @@ test "ending a round returns the weights that moved, and later scores use them" 
 // A call that took time in proportion to the square of this number would run out of time.
 test "a search can have half a million constraints" {
   count = 500_000
-  var tuner = Tuner<Text>.new(List.filled(count, Constraint {}))
+  var tuner = default_tuner(count)
   violations = List.filled_by(count, i => i % 2)
   expect tuner.report("stuck", 7, violations, is_dead_end: true).score == 7 + 100 * count / 2
   expect tuner.end_round() == List.filled_by(count, constraint => {
@@ -282,8 +281,7 @@ test "a large candidate is copied only when it's a new best" {
 
 test "a round's dead ends don't count against the next" {
   var tuner = tuner_with([100])
-  _ = tuner.report("stuck", 0, [1], is_dead_end: true)
-  _ = tuner.end_round()
+  _ = play_stuck_round(edit tuner, [1])
   expect tuner.end_round().is_empty()
 
   _ = tuner.report("free", 0, [0], is_dead_end: false)

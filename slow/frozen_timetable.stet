@@ -2,7 +2,7 @@
 // gate doesn't run it: `stet build slow/frozen_timetable.stet -o tmp/frozen && tmp/frozen`.
 
 import penalties { Constraint, Tuner }
-import ../test/support/timetable { Timetable }
+import ../tests/timetable { Timetable }
 
 fn new_search() -> Timetable {
   Timetable.new(Constraint {}, exam_count: 120, clash_count: 1000, seed: 7)

@@ -1,23 +1,12 @@
 // Adds constraints during a search, as a user does.
 
 import penalties { Best, Constraint, Refusal, Tallies, Tally, Tuner }
+import ./helpers { a, b, c, default_tuner, play_round_at_position, play_stuck_round, weights }
 
-const a = 0
-const b = 1
-const c = 2
 const nothing_counted = Tallies { round: Tally {}, dead_ends: Tally {}, overall: Tally {} }
 
-fn two_constraints() -> Tuner<Text> { Tuner.new(List.filled(2, Constraint {})) }
-
-fn weights(tuner: Tuner<Text>) -> List<Int> { tuner.penalties.map(each => Int(each.weight)) }
-
-fn play_stuck_round(edit tuner: Tuner<Text>, violations: [Int]) {
-  _ = tuner.report("stuck", 0, violations, is_dead_end: true)
-  _ = tuner.end_round()
-}
-
 test "the position can break a constraint that's added" {
-  var tuner = two_constraints()
+  var tuner = default_tuner(2)
   expect tuner.set_position(50, [(a, 2)]) == 250
   expect tuner.add_constraint(Constraint { start_weight: 30 }, violation: 4) == c
   expect tuner.position_score() == 370 and tuner.broken_constraints() == [a, c]
@@ -28,21 +17,21 @@ test "the position can break a constraint that's added" {
 }
 
 test "a constraint can be added between rounds, with no position" {
-  var tuner = two_constraints()
-  play_stuck_round(edit tuner, [1, 0])
+  var tuner = default_tuner(2)
+  _ = play_stuck_round(edit tuner, [1, 0])
   expect tuner.add_constraint(Constraint {}) == c
   expect weights(tuner) == [120, 83, 100] and tuner.dry_rounds == 1
   expect tuner.tallies(c) == nothing_counted
   expect tuner.position_cost() fails :no_position
 
-  play_stuck_round(edit tuner, [0, 1, 1])
+  _ = play_stuck_round(edit tuner, [0, 1, 1])
   expect weights(tuner) == [100, 100, 120] and tuner.dry_rounds == 2
   expect tuner.tallies(a).overall == Tally { satisfied: 1, total: 2 }
   expect tuner.tallies(c).overall == Tally { satisfied: 0, total: 1 }
 }
 
 test "a constraint that's added in mid-round is judged by its own tallies" {
-  var tuner = two_constraints()
+  var tuner = default_tuner(2)
   for _ in 0..3 { _ = tuner.report("stuck", 0, [1, 0], is_dead_end: true) }
   _ = tuner.add_constraint(Constraint {})
   _ = tuner.report("stuck", 0, [0, 0, 1], is_dead_end: true)
@@ -55,7 +44,7 @@ test "a constraint that's added in mid-round is judged by its own tallies" {
 }
 
 test "constraints that join one round at different times each have their own tallies" {
-  var tuner = Tuner<Text>.new([Constraint {}])
+  var tuner = default_tuner(1)
   _ = tuner.report("first", 0, [1], is_dead_end: true)
   _ = tuner.add_constraint(Constraint {})
   _ = tuner.report("second", 0, [1, 1], is_dead_end: true)
@@ -71,7 +60,7 @@ test "constraints that join one round at different times each have their own tal
 
 test "a weight stays if all of the round's dead ends came before it was added" {
   (is_dead_end, expected) = each((true, [120, 83, 100]), (false, [100, 83, 83]))
-  var tuner = two_constraints()
+  var tuner = default_tuner(2)
   _ = tuner.report("before", 0, [1, 0], is_dead_end)
   _ = tuner.add_constraint(Constraint {})
   _ = tuner.report("after", 0, [1, 0, 0], is_dead_end: false)
@@ -80,7 +69,7 @@ test "a weight stays if all of the round's dead ends came before it was added" {
 }
 
 test "it stays for that round only, and even in a search that started with no constraints" {
-  var tuner = Tuner<Text>.new([])
+  var tuner = default_tuner(0)
   _ = tuner.report("before", 0, [], is_dead_end: true)
   _ = tuner.add_constraint(Constraint {})
   _ = tuner.report("after", 0, [0], is_dead_end: false)
@@ -92,22 +81,22 @@ test "it stays for that round only, and even in a search that started with no co
 }
 
 test "fading is still held after an addition" {
-  var tuner = two_constraints()
-  for _ in 0..6 { play_stuck_round(edit tuner, [1, 0]) }
+  var tuner = default_tuner(2)
+  for _ in 0..6 { _ = play_stuck_round(edit tuner, [1, 0]) }
   expect weights(tuner) == [300, 47]
 
   _ = tuner.add_constraint(Constraint {})
-  play_stuck_round(edit tuner, [1, 0, 0])
+  _ = play_stuck_round(edit tuner, [1, 0, 0])
   expect weights(tuner) == [360, 47, 100] and tuner.dry_rounds == 7
 }
 
 test "a violation is refused as a move's would be, and that changes nothing" {
-  var tuner = two_constraints()
+  var tuner = default_tuner(2)
   for violation in [1, -1] {
     expect tuner.add_constraint(Constraint {}, violation) fails :no_position
   }
 
-  expect tuner == two_constraints()
+  expect tuner == default_tuner(2)
 
   _ = tuner.set_position(50, [(a, 2)])
   before = tuner
@@ -119,7 +108,7 @@ test "a violation is refused as a move's would be, and that changes nothing" {
 
 test "an addition is refused only if the score doesn't fit in an Int" {
   largest = Int.max_value()
-  var tuner = two_constraints()
+  var tuner = default_tuner(2)
   _ = tuner.set_position(-largest, [])
   _ = tuner.add_constraint(Constraint { start_weight: 2 }, largest)
   expect tuner.position_score() == largest
@@ -130,9 +119,9 @@ test "an addition is refused only if the score doesn't fit in an Int" {
 }
 
 test "if a round has made the score too large, only a violation of 0 can be added" {
-  var tuner = two_constraints()
+  var tuner = default_tuner(2)
   _ = tuner.set_position(Int.max_value() - 100, [(a, 1)])
-  play_stuck_round(edit tuner, [1, 0])
+  _ = play_stuck_round(edit tuner, [1, 0])
   expect tuner.add_constraint(Constraint {}, Int.min_value()) fails :negative_violation(c)
   expect tuner.add_constraint(Constraint {}, 1) fails :score_too_large
   expect tuner.add_constraint(Constraint {}) == c
@@ -141,7 +130,7 @@ test "if a round has made the score too large, only a violation of 0 can be adde
 }
 
 test "an addition forgets the best, which may break the new constraint" {
-  var tuner = two_constraints()
+  var tuner = default_tuner(2)
   _ = tuner.report("unchecked", 10, [0, 0], is_dead_end: false)
   expect tuner.add_constraint(Constraint {}, 1) fails :no_position
   expect tuner.best?.candidate == "unchecked"
@@ -155,23 +144,23 @@ test "an addition forgets the best, which may break the new constraint" {
 }
 
 test "keeping the best across an addition counts nothing, so fading is still held" {
-  var tuner = two_constraints()
+  var tuner = default_tuner(2)
   _ = tuner.report("7", 10, [0, 0], is_dead_end: true)
   _ = tuner.end_round()
-  for _ in 0..6 { play_stuck_round(edit tuner, [1, 0]) }
+  for _ in 0..6 { _ = play_stuck_round(edit tuner, [1, 0]) }
   expect weights(tuner) == [250, 39] and tuner.dry_rounds == 6
 
   _ = tuner.add_constraint(Constraint {}, is_satisfied_by_best: true)
   expect tuner.tallies(c) == nothing_counted
   expect tuner.tallies(a).overall == Tally { satisfied: 1, total: 7 }
 
-  play_stuck_round(edit tuner, [1, 0, 0])
+  _ = play_stuck_round(edit tuner, [1, 0, 0])
   expect weights(tuner) == [300, 39, 100] and tuner.dry_rounds == 7
   expect tuner.best == Best<Text> { candidate: "7", cost: 10 }
 }
 
 test "only a cheaper candidate replaces a best that was kept, and a forgotten one stays so" {
-  var tuner = two_constraints()
+  var tuner = default_tuner(2)
   _ = tuner.report("1", 10, [0, 0], is_dead_end: false)
   _ = tuner.add_constraint(Constraint {}, is_satisfied_by_best: true)
   expect not tuner.report("2", 1000, [0, 0, 0], is_dead_end: false).is_new_best
@@ -186,7 +175,7 @@ test "only a cheaper candidate replaces a best that was kept, and a forgotten on
 }
 
 test "the best can satisfy a new constraint that the position breaks" {
-  var tuner = two_constraints()
+  var tuner = default_tuner(2)
   _ = tuner.report("1", 10, [0, 0], is_dead_end: false)
   best = Best<Text> { candidate: "1", cost: 10 }
   for is_satisfied_by_best in [false, true] {
@@ -204,7 +193,7 @@ test "an addition that's refused keeps the best, whether or not it's vouched for
   (violation, refusal) =
     each((-1, Refusal.negative_violation(c)), (100_000_000_000_000_000, Refusal.score_too_large))
 
-  var tuner = two_constraints()
+  var tuner = default_tuner(2)
   _ = tuner.report("1", 10, [0, 0], is_dead_end: false)
   _ = tuner.set_position(50, [(a, 2)])
   expect tuner.add_constraint(Constraint {}, violation, is_satisfied_by_best) fails refusal
@@ -213,7 +202,7 @@ test "an addition that's refused keeps the best, whether or not it's vouched for
 }
 
 test "the caller's word is taken even if the best was reported from the position" {
-  var tuner = two_constraints()
+  var tuner = default_tuner(2)
   _ = tuner.set_position(10, [])
   _ = tuner.report_position("1", is_dead_end: true)
   _ = tuner.add_constraint(Constraint {}, 1, is_satisfied_by_best: true)
@@ -238,7 +227,7 @@ test "adding constraints before the first report is the same as starting with th
 }
 
 test "100,000 constraints can be added one at a time" {
-  var tuner = Tuner<Text>.new([])
+  var tuner = default_tuner(0)
   _ = tuner.set_position(0, [])
   for i in 0..100_000 {
     expect tuner.add_constraint(Constraint {}, Int(i % 1000 == 0)) == i
@@ -247,8 +236,7 @@ test "100,000 constraints can be added one at a time" {
   expect tuner.broken_constraints() == List.filled_by(100, i => i * 1000)
   expect tuner.position_score() == 10_000
 
-  _ = tuner.report_position("stuck", is_dead_end: true)
-  _ = tuner.end_round()
+  play_round_at_position(edit tuner)
   expect weights(tuner) == List.filled_by(100_000, i => if i % 1000 == 0 { 120 } else { 83 })
   expect tuner.position_score() == 12_000
 }

@@ -1,9 +1,9 @@
 // Pins the figures that README.md gives for searches that have to satisfy many constraints at once.
 // Both try every move from the position, make the best, and end a round at each dead end.
 
-import penalties { Constraint, Tuner }
+import penalties { Constraint, Pair, Tuner }
 import random
-import ../test/support/timetable { Move, Timetable }
+import ./timetable { Timetable }
 
 // How many rounds ended at a valid candidate, and the cost of the best one that was seen.
 data Found { valid_rounds: Int, best_cost: Int? }
@@ -12,6 +12,9 @@ const job_count = 150
 const workshop_count = 30
 
 data Job { hours: Int, prices: List<Int> }
+
+// Giving a job a workshop, and the cost and the violations that would follow.
+data Move { job: Int, workshop: Int, cost: Int, pairs: List<Pair> }
 
 // A valid plan exists, since the workshops' hours are made to fit one, with 5% to spare.
 fn share_jobs(constraint: Constraint, rounds: Int) -> Found {
@@ -34,7 +37,7 @@ fn share_jobs(constraint: Constraint, rounds: Int) -> Found {
     while best_job_move(tuner, jobs, available, plan) is some(move) {
       _ = tuner.report_position(plan, is_dead_end: false)
       _ = tuner.make_move(move.cost, move.pairs)
-      plan[move.item] = move.place
+      plan[move.job] = move.workshop
     }
 
     _ = tuner.report_position(plan, is_dead_end: true)
@@ -50,15 +53,15 @@ fn best_job_move(tuner: Tuner<List<Int>>, jobs: [Job], available: [Int], plan: [
   for job, workshop in plan { excess[workshop] += jobs[job].hours }
 
   var best: Move? = none, best_score = tuner.position_score()
-  for item, from in plan {
-    job = jobs[item]
-    for place, price in job.prices {
-      if place == from { continue }
+  for number, from in plan {
+    job = jobs[number]
+    for to, price in job.prices {
+      if to == from { continue }
       cost = tuner.position_cost() - job.prices[from] + price
-      pairs = [(from, max(excess[from] - job.hours, 0)), (place, max(excess[place] + job.hours, 0))]
+      pairs = [(from, max(excess[from] - job.hours, 0)), (to, max(excess[to] + job.hours, 0))]
       score = tuner.try_move(cost, pairs)
       if score < best_score {
-        (best, best_score) = (Move { item, place, cost, pairs }, score)
+        (best, best_score) = (Move { job: number, workshop: to, cost, pairs }, score)
       }
     }
   }

@@ -1,17 +1,10 @@
 // Follows a search move by move, as a user does.
 
 import penalties { Best, Constraint, Outcome, Pair, Refusal, Tally, Tuner }
-
-const a = 0
-const b = 1
-const c = 2
-
-fn three_constraints() -> Tuner<Text> { Tuner.new(List.filled(3, Constraint {})) }
-
-fn weights(tuner: Tuner<Text>) -> List<Int> { tuner.penalties.map(each => Int(each.weight)) }
+import ./helpers { a, b, c, default_tuner, play_round_at_position, weights }
 
 test "a new search has no position to read, report or move from" {
-  var tuner = three_constraints()
+  var tuner = default_tuner(3)
   expect tuner.position_cost() fails :no_position
   expect tuner.position_score() fails :no_position
   expect tuner.violation(each(a, 3)) fails :no_position
@@ -23,11 +16,11 @@ test "a new search has no position to read, report or move from" {
     expect tuner.make_move(0, [(constraint, 1)]) fails :no_position
   }
 
-  expect tuner == three_constraints()
+  expect tuner == default_tuner(3)
 }
 
 test "a position can be read back, and replaces any earlier one" {
-  var tuner = three_constraints()
+  var tuner = default_tuner(3)
   expect tuner.set_position(50, [(c, 1), (a, 2), (b, 0)]) == 350
   expect tuner.position_cost() == 50 and tuner.position_score() == 350
   expect [a, b, c].map(i => tuner.violation(i)) == [2, 0, 1]
@@ -41,7 +34,7 @@ test "a position can be read back, and replaces any earlier one" {
 }
 
 test "a move is tried or made from the position, and counts nothing" {
-  var tuner = three_constraints()
+  var tuner = default_tuner(3)
   expect tuner.set_position(50, [(c, 1), (a, 2), (b, 0)]) == 350
   expect tuner.broken_constraints() == [a, c]
   expect tuner.try_move(70, [(a, 0), (b, 3)]) == 470 and tuner.position_score() == 350
@@ -58,7 +51,7 @@ test "a move is tried or made from the position, and counts nothing" {
 }
 
 test "tuners at the same position are equal, however they got there" {
-  var direct = three_constraints(), roundabout = three_constraints()
+  var direct = default_tuner(3), roundabout = default_tuner(3)
   _ = direct.set_position(5, [(a, 1), (c, 2)])
   _ = roundabout.set_position(9, [(c, 7), (b, 1)])
   expect roundabout != direct
@@ -80,9 +73,9 @@ fn any_faulty_list() -> (List<Pair>, Refusal) {
 
 test "a faulty list is refused, and changes nothing" {
   (pairs, refusal) = any_faulty_list()
-  var tuner = three_constraints()
+  var tuner = default_tuner(3)
   expect tuner.set_position(0, pairs) fails refusal
-  expect tuner == three_constraints()
+  expect tuner == default_tuner(3)
 
   _ = tuner.set_position(50, [(a, 2)])
   before = tuner
@@ -116,7 +109,7 @@ test "a move can leave the largest position that any weights can give" {
 }
 
 test "full lists leave the position alone, and its score follows the weights" {
-  var tuner = three_constraints()
+  var tuner = default_tuner(3)
   _ = tuner.set_position(50, [(a, 2)])
   expect tuner.score(1, [0, 1, 1]) == 201
   _ = tuner.report("elsewhere", 1, [0, 1, 1], is_dead_end: true)
@@ -127,7 +120,7 @@ test "full lists leave the position alone, and its score follows the weights" {
 }
 
 test "the position lasts across rounds, and moves use the new weights" {
-  var tuner = three_constraints()
+  var tuner = default_tuner(3)
   _ = tuner.set_position(50, [(a, 2), (c, 1)])
   expect tuner.report_position("stuck", is_dead_end: true)
     == Outcome { score: 350, is_new_best: false }
@@ -137,7 +130,7 @@ test "the position lasts across rounds, and moves use the new weights" {
 }
 
 test "reports of the position mix with full lists, even within a round" {
-  var tuner = three_constraints()
+  var tuner = default_tuner(3)
   _ = tuner.set_position(40, [(a, 1)])
   _ = tuner.report_position("broken", is_dead_end: false)
   expect tuner.make_move(30, [(a, 0)]) == 30 and tuner.best is none
@@ -160,12 +153,11 @@ test "reports of the position mix with full lists, even within a round" {
 
 test "a position stays when a round makes its score too large, and can be moved from" {
   huge = 90_000_000_000_000_000
-  var tuner = three_constraints()
+  var tuner = default_tuner(3)
   expect tuner.set_position(0, [(a, huge)]) == 100 * huge
   expect tuner.try_move(0, [(b, huge)]) fails :score_too_large
   expect tuner.try_move(0, [(b, huge), (a, 0)]) == 100 * huge
-  _ = tuner.report_position("stuck", is_dead_end: true)
-  _ = tuner.end_round()
+  play_round_at_position(edit tuner)
   expect weights(tuner) == [120, 83, 83]
 
   before = tuner
@@ -178,12 +170,9 @@ test "a position stays when a round makes its score too large, and can be moved 
 }
 
 test "only a report of a valid position ends the dry rounds, and a move to one doesn't" {
-  var tuner = three_constraints()
+  var tuner = default_tuner(3)
   _ = tuner.set_position(0, [(a, 1)])
-  for _ in 0..6 {
-    _ = tuner.report_position("stuck", is_dead_end: true)
-    _ = tuner.end_round()
-  }
+  for _ in 0..6 { play_round_at_position(edit tuner) }
 
   expect weights(tuner) == [300, 47, 47] and tuner.dry_rounds == 6
   expect tuner.position_score() == 300
@@ -198,7 +187,7 @@ test "only a report of a valid position ends the dry rounds, and a move to one d
 }
 
 test "with no constraints, a position is just a cost" {
-  var tuner = Tuner<Text>.new([])
+  var tuner = default_tuner(0)
   expect tuner.set_position(4, []) == 4 and tuner.make_move(3, []) == 3
   expect tuner.report_position("only", is_dead_end: true) == Outcome { score: 3, is_new_best: true }
   expect tuner.try_move(0, [(0, 0)]) fails :no_such_constraint(0)

@@ -3,9 +3,8 @@
 import penalties { Change, Constraint, Pair, Tuner }
 import random
 
-// Giving an item a place, such as a job its workshop or an exam its slot, and the cost and the
-// violations that would follow.
-pub data Move { item: Int, place: Int, cost: Int, pairs: List<Pair> }
+// Giving an exam a slot, and the cost and the violations that would follow.
+data Move { exam: Int, slot: Int, cost: Int, pairs: List<Pair> }
 
 const slot_count = 6
 
@@ -55,7 +54,7 @@ pub fn Timetable.play_round(edit self) -> List<Change> {
   while best_exam_move(@tuner, @clashes, @prices, @slots) is some(move) {
     _ = @tuner.report_position(@slots, is_dead_end: false)
     _ = @tuner.make_move(move.cost, move.pairs)
-    @slots[move.item] = move.place
+    @slots[move.exam] = move.slot
   }
 
   _ = @tuner.report_position(@slots, is_dead_end: true)
@@ -69,13 +68,13 @@ fn best_exam_move(
   slots: [Int],
 ) -> Move? {
   var best: Move? = none, best_score = tuner.position_score()
-  for item, from in slots {
-    for place, price in prices[item] {
-      cost = tuner.position_cost() - prices[item][from] + price
-      pairs = clashes[item].map(clash => (clash.constraint, Int(slots[clash.other] == place)))
+  for exam, from in slots {
+    for slot, price in prices[exam] {
+      cost = tuner.position_cost() - prices[exam][from] + price
+      pairs = clashes[exam].map(clash => (clash.constraint, Int(slots[clash.other] == slot)))
       score = tuner.try_move(cost, pairs)
       if score < best_score {
-        (best, best_score) = (Move { item, place, cost, pairs }, score)
+        (best, best_score) = (Move { exam, slot, cost, pairs }, score)
       }
     }
   }
