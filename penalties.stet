@@ -222,10 +222,9 @@ pub fn Tuner.add_constraint(
   proof total_is_bounded(@penalties, @full_list())
   number = @penalties.size
   if violation != 0 {
-    @check_position()
+    cost = @position_cost()
     if violation < 0 { fail :negative_violation(number) }
-    @surcharge =
-      surcharge_with_addition(@surcharge, @position_score(), constraint.start_weight, violation)
+    @surcharge = surcharge_with_addition(@surcharge, cost, constraint.start_weight, violation)
   }
 
   // For shipping.

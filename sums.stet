@@ -26,13 +26,15 @@ fn score_with_pairs(penalties: [Penalty], start: i128, pairs: [Pair]) -> Int fai
 }
 
 // Adds a new constraint's violation to the position's surcharge, if the score has room for it.
-fn surcharge_with_addition(surcharge: i128, score: Int, weight: Weight, violation: Int) -> i128
+fn surcharge_with_addition(surcharge: i128, cost: Int, weight: Weight, violation: Int) -> i128
     fails Refusal {
-  proved require 0 <= surcharge <= max_u64 and violation >= 0
+  proved require surcharge >= 0 and violation >= 0
 
-  added = i128(weight) * violation
-  _ = Int.of(added + score) else fail :score_too_large
-  surcharge + added
+  // No cost makes room for a surcharge that's too large for a u64.
+  before = u64.of(surcharge) else fail :score_too_large
+  after = i128(weight) * violation + before
+  _ = Int.of(after + cost) else fail :score_too_large
+  after
 }
 
 // Returns what's left of a full list's surcharge without the constraints that the pairs name.
